@@ -1,0 +1,14 @@
+# Notes
+
+## Open questions about the spec
+- **What should a collision do?** Today the town is refused, and every collision is listed. Nothing is nudged aside, since a child may have chosen that very spot. Houses that have no chosen spot are placed where they can't collide.
+- **Which colors does a lifted house have?** Today it has the child's own, even if the town merged them.
+- **May two parts of one house share a cell?** Today they may not, since a turned part could then hide a cube.
+
+## Rules that must always hold
+1. Turning or mirroring never loses a cube, even in a model with an even width.
+2. One child's cubes never overwrite another's.
+3. Glass and solid colors are never merged.
+4. No color changes if they all fit.
+5. The town's colors always fit its palette.
+6. Any child's house can be lifted out of the town just as it went in.
