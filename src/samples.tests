@@ -1,0 +1,20 @@
+// Colors and houses that several modules' tests use.
+import ./color { Color }
+import ./house { Block, House, Part }
+import ./names { Name }
+import ./space { Point }
+
+pub type Small = Int where -3 <= it <= 3
+pub data SmallPoint { x: Small, y: Small, z: Small }
+
+pub fn SmallPoint.point(self) -> Point { Point(@x, @y, @z) }
+
+pub fn solid(red: u8, green: u8, blue: u8) -> Color { Color { red, green, blue, material: :solid } }
+
+pub fn glass(red: u8, green: u8, blue: u8) -> Color { Color { red, green, blue, material: :glass } }
+
+// A row from west to east, with one cube of each color.
+pub fn row_house(builder: Name, colors: [Color]) -> House {
+  blocks = List.filled_by(colors.size, x => Block { cell: Point(x, 0, 0), color: u8(x) })
+  House { builder, palette: copy colors, parts: [Part { name: "house", parent: none, blocks }] }
+}
