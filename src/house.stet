@@ -48,6 +48,12 @@ pub fn House.cubes(self) -> List<Cube> {
   cubes
 }
 
+pub fn House.bounds(self) -> Bounds {
+  var bounds: Bounds? = none
+  for cube in @cubes() { enclose(edit bounds, Bounds(cube.cell, cube.cell)) }
+  bounds else panic("a house has a cube")
+}
+
 // The motion that takes each part's blocks to their places in the house.
 fn part_motions(parts: [Part]) -> List<Motion> {
   var motions = List.filled(parts.size, Motion { orientation: upright, slide: origin })

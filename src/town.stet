@@ -1,0 +1,178 @@
+// A town: everybody's houses, each in its place, with one palette.
+import ./color { Color }
+import ./cubes { Cube, are_apart, describe, find_collisions }
+import ./house { House }
+import ./motion { Motion, Orientation, upright }
+import ./names { Name }
+import ./palette { ColorLimit, Palette, without_repeats }
+import ./space { Bounds, Point, SavedPoint, enclose, origin }
+import ./streets
+
+// How a house should stand. Without a corner, it gets the next free place on a street.
+pub data Placement { orientation: Orientation = upright, corner: SavedPoint? = none }
+
+pub data Entry { house: House, placement: Placement = Placement {} }
+
+// A lot keeps the house as it was handed in, so that lifting it out has nothing to undo.
+pub data Lot { house: House, orientation: Orientation, corner: SavedPoint }
+
+pub type Town { pub readonly palette: Palette, pub readonly lots: List<Lot> }
+  claim every color in lot_colors(@lots) { @palette.slots.has(color) }
+
+spec fn lot_colors(lots: [Lot]) -> [Color] { lots.flat_map(lot => lot.house.block_colors()) }
+
+pub type Refusal = same_builder(Name) | no_room(Name) | collisions(List<Text>)
+
+pub Refusal is Shown {
+  fn text(self) -> Text {
+    match self {
+      :same_builder(name) => "two houses are named {name}, so give one of them another name"
+      :no_room(name) => "the next free place for {name} is past the edge of the grid"
+      :collisions(lines) => lines.join("\n")
+    }
+  }
+}
+
+// The color that its child chose for each cube.
+pub spec fn chosen_colors(entries: [Entry]) -> [Color] {
+  entries.flat_map(entry => entry.house.block_colors())
+}
+
+pub fn Town.build(entries: [Entry], limit: ColorLimit) -> Town {
+  spec chosen = chosen_colors(entries)
+
+  // No cube is lost, and none overwrites another.
+  claim if succeeds and result.cubes() returns scene {
+    scene.size == chosen.size and are_apart(scene)
+  }
+
+  // The colors fit the palette.
+  claim if succeeds { result.palette.colors.size <= limit }
+  claim if succeeds {
+    every cube in result.cubes() { result.palette.colors.has(cube.color) }
+  }
+
+  // Glass stays glass, and solid stays solid.
+  claim if succeeds {
+    every i, cube in result.cubes() { cube.color.material == chosen[i].material }
+  }
+
+  // No color changes if they all fit.
+  claim if succeeds and without_repeats(chosen).size <= limit {
+    every i, cube in result.cubes() { cube.color == chosen[i] }
+  }
+
+  // Every house can be lifted out as it went in.
+  claim if succeeds {
+    every entry in entries { result.lift(entry.house.builder) == entry.house }
+  }
+
+  lots = place(entries)
+  check_names(lots)
+  cubes = placed_cubes(lots)
+  check_collisions(cubes, lots)
+  wanted = cubes.map(cube => cube.color)
+  prove wanted == chosen by { same_houses_have_same_colors(lots, entries) }
+  Town { palette: Palette.fitting(wanted, limit), lots }
+}
+
+proof fn same_houses_have_same_colors(lots: [Lot], entries: [Entry]) {
+  require lots.size == entries.size, every i, lot in lots { lot.house == entries[i].house }
+  claim lot_colors(lots) == chosen_colors(entries)
+
+  if lots.size > 0 {
+    same_houses_have_same_colors(lots[..lots.size - 1], entries[..lots.size - 1])
+  }
+}
+
+// The whole scene, in the town's colors. A cube's owner is its lot.
+pub fn Town.cubes(self) -> List<Cube> {
+  placed_cubes(@lots).map(cube => {
+    Cube { ..cube, color: @palette.get(cube.color) else panic("each cube's color has a slot") }
+  })
+}
+
+pub fn Town.lift(self, builder: Str) -> House? {
+  key = names.key(builder)
+  @lots.first_where(lot => lot.key() == key)?.house
+}
+
+fn Lot.key(self) -> Text { names.key(@house.builder) }
+
+pub fn Lot.bounds(self) -> Bounds { placed_bounds(@house, @orientation, @corner) }
+
+fn placed_bounds(house: House, orientation: Orientation, corner: Point) -> Bounds {
+  bounds = house.bounds()
+  Motion.placing(bounds, orientation, corner).apply_to_bounds(bounds)
+}
+
+fn place(entries: [Entry]) -> List<Lot> {
+  claim if succeeds { result.size == entries.size }
+  claim if succeeds {
+    every i, lot in result { lot.house == entries[i].house }
+  }
+
+  var taken: Bounds? = none, unplaced_sizes = List<Point>()
+  for Entry { house, placement } in entries {
+    bounds = placed_bounds(house, placement.orientation, placement.corner else origin)
+    if placement.corner is none {
+      unplaced_sizes.push(bounds.size())
+    } else {
+      enclose(edit taken, bounds)
+    }
+  }
+
+  var plots = streets.line_up(unplaced_sizes, taken).reversed(), lots = List<Lot>()
+  for Entry { house, placement } in entries {
+    corner: Point = placement.corner else (plots.pop() else panic("each of them has a plot")).low
+    lots.push(Lot {
+      house,
+      orientation: placement.orientation,
+      corner: SavedPoint.of(corner) else fail Refusal.no_room(house.builder),
+    })
+  }
+
+  lots
+}
+
+// The whole scene, in the children's own colors.
+fn placed_cubes(lots: [Lot]) -> List<Cube> {
+  claim result.map(cube => cube.color) == lot_colors(lots)
+
+  var cubes = List<Cube>()
+  for owner, lot in lots {
+    motion = Motion.placing(lot.house.bounds(), lot.orientation, lot.corner)
+    cubes.append(lot.house.cubes()
+      .map(cube => Cube { ..cube, cell: motion.apply(cube.cell), owner }))
+  }
+
+  cubes
+}
+
+// A house is lifted out by its name, so a second one with that name would be out of reach.
+fn check_names(lots: [Lot]) {
+  claim if succeeds {
+    every i in 0..lots.size {
+      every j in 0..i { lots[i].key() != lots[j].key() }
+    }
+  }
+
+  var keys = Set<Text>()
+  for at, lot in lots {
+    invariant every i in 0..at { keys.has(lots[i].key()) }
+    invariant every i in 0..at {
+      every j in 0..i { lots[i].key() != lots[j].key() }
+    }
+
+    if not keys.add(lot.key()) { fail Refusal.same_builder(lot.house.builder) }
+  }
+}
+
+fn check_collisions(cubes: [Cube], lots: [Lot]) {
+  // Only a real collision is refused.
+  claim succeeds == are_apart(cubes)
+
+  if find_collisions(cubes) is some(collisions) {
+    fail Refusal.collisions(describe(collisions, lots.map(lot => lot.house.builder)))
+  }
+}

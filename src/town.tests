@@ -1,0 +1,84 @@
+import ./motion { mirror, quarter_turn }
+import ./samples { SmallPoint, glass, row_house, solid }
+
+const red = solid(200, 0, 0)
+const brick = solid(190, 10, 0)
+const window = glass(200, 0, 0)
+
+fn at(house: House, corner: SavedPoint, orientation: Orientation = upright) -> Entry {
+  Entry { house, placement: Placement { orientation, corner } }
+}
+
+test "houses stand where they're told to, and the others go on a street" {
+  entries = [
+    Entry { house: row_house("Aino", [brick]) },
+    at(row_house("Eino", [red, window]), Point(5, 0, 0), mirror(:x)),
+    at(row_house("Väinö", [red, window]), Point(7, 0, 0), quarter_turn(:z)),
+  ]
+  expect Town.build(entries, 2).cubes() == [
+    Cube { cell: Point(5, 4, 0), color: red, owner: 0 },
+    Cube { cell: Point(6, 0, 0), color: red, owner: 1 },
+    Cube { cell: Point(5, 0, 0), color: window, owner: 1 },
+    Cube { cell: Point(7, 0, 0), color: red, owner: 2 },
+    Cube { cell: Point(7, 1, 0), color: window, owner: 2 },
+  ]
+}
+
+test "a house may stand in another's gap, but not in its cubes" {
+  var gate = row_house("Aino", [red, red, red])
+  _ = gate.parts[0].blocks.remove(1)
+  post = row_house("Eino", [red])
+  expect Town.build([at(gate, origin), at(post, Point(1, 0, 0))], 2).cubes().size == 3
+  expect Town.build([at(gate, origin), at(post, Point(2, 0, 0))], 2) fails :collisions([
+    "Aino and Eino collide in 1 cell, first at 2 0 0",
+  ])
+}
+
+test "two rows collide just when they cross" (corner: SmallPoint) {
+  entries = [
+    at(row_house("Aino", [red, red, red, red]), origin),
+    at(row_house("Eino", [red, red]), corner.point(), quarter_turn(:z)),
+  ]
+  if 0 <= corner.x <= 3 and -1 <= corner.y <= 0 and corner.z == 0 {
+    expect Town.build(entries, 2) fails :collisions(_)
+  } else {
+    expect Town.build(entries, 2).cubes().size == 6
+  }
+}
+
+test "houses on the streets never collide" (corner: SmallPoint, turns: List<Orientation>) {
+  entries = List.filled_by(turns.size, i => Entry {
+    house: row_house("child {i}", List.filled(i % 7 + 1, red)),
+    placement: Placement {
+      orientation: turns[i],
+      corner: if i == 1 { corner.point() } else { none },
+    },
+  })
+
+  expect Town.build(entries, 2).lots.map(lot => lot.orientation) == turns
+}
+
+test "a color that no cube has takes no room" {
+  var house = row_house("Aino", [red, brick])
+  house.palette.push(window)
+  expect Town.build([Entry { house }], 2).palette.colors == [red, brick]
+}
+
+test "a house is lifted out with its own colors, however its name is typed" {
+  house = row_house("Väinö", [red, brick, window])
+  town = Town.build([at(house, Point(9, 9, 9), mirror(:x))], 2)
+  expect town.lift("VÄINÖ") == house and town.lift("Vaino") is none
+}
+
+test "two houses can't have one name" {
+  entries = ["Aino", "AINO"].map(name => Entry { house: row_house(name, [red]) })
+  expect Town.build(entries, 2) fails :same_builder("AINO")
+}
+
+test "a street past the edge of the grid is refused" {
+  entries = [
+    at(row_house("Aino", [red]), Point(0, (1 << 31) - 1, 0)),
+    Entry { house: row_house("Eino", [red]) },
+  ]
+  expect Town.build(entries, 2) fails :no_room("Eino")
+}
