@@ -1,8 +1,11 @@
 // The color of a cube.
+import bytes { Bytes }
 
 pub type Material = solid | glass
 
 pub data Color { red: u8, green: u8, blue: u8, material: Material }
+
+pub Color is Bytes
 
 pub Color is Shown {
   fn text(self) -> Text { "{@hex()} {@material.name}" }

@@ -1,4 +1,5 @@
 // Fits everybody's colors into one palette.
+import bytes { Bytes }
 import ./color { Color, Colors, difference, max_colors }
 
 // With two colors there's always room for one solid and one glass.
@@ -10,6 +11,8 @@ pub type Palette { pub readonly colors: Colors, pub readonly slots: Map<Color, u
   claim every color, slot in @slots {
     slot < @colors.size and @colors[slot].material == color.material
   }
+
+pub Palette is Bytes
 
 // What a color becomes, or none if the palette wasn't made for it.
 pub fn Palette.get(self, color: Color) -> Color? { @colors[try @slots.get(color)] }

@@ -1,4 +1,5 @@
 // The grid that cubes stand on. x runs east, y runs south and z runs up.
+import bytes { Bytes }
 
 // One cell of the grid, or the step from one cell to another.
 pub data Point { x: Int, y: Int, z: Int }
@@ -15,6 +16,8 @@ pub fn Point.new(x: Int, y: Int, z: Int) -> Point { Point { x, y, z } }
 pub fn Point.plus(self, step: Point) -> Point { Point(@x + step.x, @y + step.y, @z + step.z) }
 
 pub fn Point.minus(self, step: Point) -> Point { Point(@x - step.x, @y - step.y, @z - step.z) }
+
+pub Point is Bytes
 
 pub Point is Shown {
   fn text(self) -> Text { "{@x} {@y} {@z}" }

@@ -1,4 +1,5 @@
 // A town: everybody's houses, each in its place, with one palette.
+import bytes { Bytes }
 import ./color { Color }
 import ./cubes { Cube, are_apart, describe, find_collisions }
 import ./house { House }
@@ -17,17 +18,23 @@ pub data Entry { house: House, placement: Placement = Placement {} }
 pub data Lot { house: House, orientation: Orientation, corner: SavedPoint }
 
 pub type Town { pub readonly palette: Palette, pub readonly lots: List<Lot> }
-  claim every color in lot_colors(@lots) { @palette.slots.has(color) }
+
+pub Town is Bytes
 
 spec fn lot_colors(lots: [Lot]) -> [Color] { lots.flat_map(lot => lot.house.block_colors()) }
 
-pub type Refusal = same_builder(Name) | no_room(Name) | collisions(List<Text>)
+pub type Refusal =
+  | same_builder(Name)
+  | no_room(Name)
+  | missing_color(Color)
+  | collisions(List<Text>)
 
 pub Refusal is Shown {
   fn text(self) -> Text {
     match self {
       :same_builder(name) => "two houses are named {name}, so give one of them another name"
       :no_room(name) => "the next free place for {name} is past the edge of the grid"
+      :missing_color(color) => "the town's palette has nothing for {color}"
       :collisions(lines) => lines.join("\n")
     }
   }
@@ -48,6 +55,7 @@ pub fn Town.build(entries: [Entry], limit: ColorLimit) -> Town {
 
   // The colors fit the palette.
   claim if succeeds { result.palette.colors.size <= limit }
+  claim if succeeds { chosen.all(color => result.palette.slots.has(color)) }
   claim if succeeds {
     every cube in result.cubes() { result.palette.colors.has(cube.color) }
   }
@@ -82,6 +90,22 @@ proof fn same_houses_have_same_colors(lots: [Lot], entries: [Entry]) {
 
   if lots.size > 0 {
     same_houses_have_same_colors(lots[..lots.size - 1], entries[..lots.size - 1])
+  }
+}
+
+// Fails if a town that was read from a file breaks a rule that building it would have kept.
+pub fn Town.check(self) {
+  claim if succeeds {
+    every color in lot_colors(@lots) { @palette.slots.has(color) }
+  }
+
+  claim if succeeds and @cubes() returns scene { are_apart(scene) }
+
+  check_names(@lots)
+  cubes = placed_cubes(@lots)
+  check_collisions(cubes, @lots)
+  for cube in cubes {
+    if not @palette.slots.has(cube.color) { fail Refusal.missing_color(cube.color) }
   }
 }
 

@@ -1,0 +1,67 @@
+import ./house { Block, Part, PartsCollide }
+import ./motion { quarter_turn }
+import ./samples { glass, row_house, solid }
+import ./space { Point }
+import ./town { Entry }
+
+fn sample_house() -> House {
+  var house = row_house("Aino", [solid(1, 2, 3), solid(1, 2, 4), glass(7, 8, 9)])
+  house.parts.push(Part {
+    name: "roof",
+    parent: 0,
+    orientation: quarter_turn(:y),
+    move: Point(-(1 << 31), 0, 1),
+    blocks: [Block { cell: Point(0, 0, (1 << 31) - 1), color: 1 }],
+  })
+
+  house
+}
+
+fn sample_town() -> Town {
+  Town.build([row_house("Eino", [solid(9, 9, 9)]), sample_house()].map(house => Entry { house }), 2)
+}
+
+test "a house and a town read back" {
+  model = each(Model.house(sample_house()), :town(sample_town()))
+  expect decode(encode(model)) == model
+}
+
+test "a file that's cut short or changed anywhere is refused" {
+  file = encode(:town(sample_town()))
+  for at in 0..file.size {
+    var changed = copy file
+    changed[at] ^= 1
+    for bad in [changed[..], file[..at]] {
+      if at < 8 {
+        expect decode(bad) fails Unreadable.foreign
+      } else {
+        expect decode(bad) fails Unreadable.damaged
+      }
+    }
+  }
+}
+
+test "a house file with two cubes in one cell is refused" {
+  var house = sample_house()
+  house.parts[0].blocks[1].cell = Point(0, 0, 0)
+  expect decode(encode(:house(house))) fails PartsCollide { .. }
+}
+
+// The checksum hides ordinary damage from the rest of the reader, so this mends it each time.
+test "a town that's forged with a good checksum is refused, or keeps the rules" {
+  file = encode(:town(sample_town()))
+  for at in 12..file.size {
+    for byte in [u8(0), 1, 2, 3, 'A', 0x7f, 0xff] {
+      var forged = copy file
+      forged[at] = byte
+      forged.store_le32(8, crc.crc32(0, forged[12..]))
+      model = decode(forged) catch _ { continue }
+      :town(town) = model else panic("one byte can't make a house of a town")
+      expect Set.of(town.cubes().map(cube => cube.cell)).size == town.cubes().size
+      expect town.lots.all(lot => town.lift(lot.house.builder) == lot.house)
+      expect town.palette.slots.all(
+        (color, _) => town.palette.get(color)?.material == color.material
+      )
+    }
+  }
+}
