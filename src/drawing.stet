@@ -1,0 +1,123 @@
+// Reads the text in which a child draws a house. README.md describes its lines.
+import colors
+import ./color { Color, Colors, Material, max_colors }
+import ./house { Block, House, Part }
+import ./lines { Line, Mistake }
+import ./space { Point }
+
+// A part whose lines are still being read. `layer_widths` is the shape of its first row.
+data OpenPart { index: Size, row_count: Size = 0, layer_widths: List<Int> = [] }
+
+type Reader {
+  palette: Colors = [],
+  letters: Map<Text, u8> = Map(),
+  parts: List<Part> = [Part { name: "house", parent: none }],
+  current: OpenPart = OpenPart { index: 0 },
+  enclosing: List<OpenPart> = [],
+}
+
+pub fn parse(text: Str) -> House {
+  all_lines = lines.split(text)
+  heading = all_lines.first() else fail overall_mistake("the drawing is empty")
+  if heading.keyword != "house" { fail heading.mistake("a drawing begins with: house NAME") }
+  builder = heading.name()
+
+  var reader = Reader {}
+  for line in all_lines[1..] { reader.add(line) }
+  if not reader.enclosing.is_empty() {
+    fail overall_mistake("the part {reader.part().name} has no end")
+  }
+
+  if reader.parts.all(part => part.blocks.is_empty()) {
+    fail overall_mistake("the house has no cubes")
+  }
+
+  house = House { builder, palette: reader.palette, parts: reader.parts }
+  house.check()
+  house
+}
+
+fn overall_mistake(message: Str) -> Mistake { Mistake { line_number: none, message } }
+
+fn Reader.add(edit self, line: Line) {
+  match line.keyword {
+    "color" => @add_color(line)
+    "|" => @add_row(line)
+    "cube" => @add_cube(line)
+    "part" => @begin_part(line)
+    "end" => @end_part(line)
+    "turn" => @part().orientation = @part().orientation.then(line.turn())
+    "mirror" => @part().orientation = @part().orientation.then(line.mirror())
+    "move" => @part().move = line.on_grid(@part().move.plus(line.point(line.words)))
+    else => fail line.mistake("expected color, |, cube, part, end, turn, mirror or move")
+  }
+}
+
+fn Reader.part(self) -> edit Part { @parts[@current.index] }
+
+fn Reader.begin_part(edit self, line: Line) {
+  @parts.push(Part { name: line.name(), parent: @current.index })
+  @enclosing.push(@current)
+  @current = OpenPart { index: @parts.size - 1 }
+}
+
+fn Reader.end_part(edit self, line: Line) {
+  if not line.words.is_empty() { fail line.mistake("expected nothing after end") }
+  @current = @enclosing.pop() else fail line.mistake("there's no part to end")
+}
+
+fn Reader.add_color(edit self, line: Line) {
+  (letter, shade, material) = match line.words {
+    [letter, shade] | [letter, shade, "solid"] => (letter, shade, Material.solid)
+    [letter, shade, "glass"] => (letter, shade, Material.glass)
+    else => fail line.mistake("expected a letter and a color, as in: color w #aaddff glass")
+  }
+
+  if letter.char_count() != 1 or letter == "." {
+    fail line.mistake("a color's letter has to be one character, and not a dot")
+  }
+
+  if @letters.has(letter) { fail line.mistake("the letter {letter} already has a color") }
+  if @palette.size == max_colors {
+    fail line.mistake("a palette only holds {max_colors} colors")
+  }
+
+  rgb = colors.parse(shade) else fail line.mistake("{shade} isn't a color like red or #ff0000")
+  if rgb.alpha() != 255 {
+    fail line.mistake("to see through a color, write glass after it")
+  }
+
+  @letters[letter] = u8(@palette.size)
+  @palette.push(Color { red: rgb.red(), green: rgb.green(), blue: rgb.blue(), material })
+}
+
+// A row has a word for each layer, from the bottom one up.
+fn Reader.add_row(edit self, line: Line) {
+  widths: List<Int> = line.words.map(layer => layer.char_count())
+  if @current.row_count == 0 { @current.layer_widths = widths }
+
+  // Otherwise a forgotten space would quietly move cubes to another layer.
+  if widths != @current.layer_widths {
+    fail line.mistake("this row doesn't line up with the part's first row")
+  }
+
+  for z, layer in line.words {
+    for x, letter in layer.char_list() {
+      if letter == '.' { continue }
+      block = Block { cell: Point(x, @current.row_count, z), color: @color(line, "{letter}") }
+      @part().blocks.push(block)
+    }
+  }
+
+  @current.row_count += 1
+}
+
+fn Reader.add_cube(edit self, line: Line) {
+  [letter, "at", ..] = line.words else fail line.mistake("expected a line like: cube R at 0 0 5")
+  block = Block { cell: line.point(line.words[2..]), color: @color(line, letter) }
+  @part().blocks.push(block)
+}
+
+fn Reader.color(self, line: Line, letter: Str) -> u8 {
+  @letters.get(letter) else fail line.mistake("the letter {letter} has no color yet")
+}

@@ -1,0 +1,85 @@
+import ./house { PartsCollide }
+import ./motion { mirror, quarter_turn }
+import ./samples { glass, solid }
+
+fn block(x: Int, y: Int, z: Int, color: u8) -> Block { Block { cell: Point(x, y, z), color } }
+
+test "every kind of line" {
+  house = parse("""
+    # My first house
+    house Aino K.
+    color R red
+    color w #aaddff glass
+    | R. .w
+    part tower
+      move 5 0 0
+      mirror x
+      turn z -270
+      move 0 -1 0
+      part flag
+        cube w at 0 0 9
+      end
+    end
+    | .R ..
+    """)
+  expect house == House {
+    builder: "Aino K.",
+    palette: [solid(255, 0, 0), glass(0xaa, 0xdd, 0xff)],
+    parts: [
+      Part {
+        name: "house",
+        parent: none,
+        blocks: [block(0, 0, 0, 0), block(1, 0, 1, 1), block(1, 1, 0, 0)],
+      },
+      Part {
+        name: "tower",
+        parent: 0,
+        orientation: mirror(:x).then(quarter_turn(:z)),
+        move: Point(5, -1, 0),
+      },
+      Part { name: "flag", parent: 1, blocks: [block(0, 0, 9, 1)] },
+    ],
+  }
+}
+
+test "ä is one cube, however the editor saved it" {
+  house = parse("\u{feff}house Väinö\r\ncolor ä red\r\n| a\u{308}ä\r\n")
+  expect house.parts[0].blocks == [block(0, 0, 0, 0), block(1, 0, 0, 0)]
+}
+
+fn mistake_in(text: Str) -> Text {
+  _ = parse(text) catch e { return "{e}" }
+  "no mistake"
+}
+
+test "a mistake is explained, with its line" {
+  (rest, message) = each(
+    ("", "the house has no cubes"),
+    ("| R\npart roof", "the part roof has no end"),
+    ("end", "line 3: there's no part to end"),
+    ("part", "line 3: expected a printable name after part"),
+    ("| RB", "line 3: the letter B has no color yet"),
+    ("| RR RR\n| RRRR", "line 4: this row doesn't line up with the part's first row"),
+    ("color R blue", "line 3: the letter R already has a color"),
+    ("color . blue", "line 3: a color's letter has to be one character, and not a dot"),
+    ("color B sininen", "line 3: sininen isn't a color like red or #ff0000"),
+    ("color B #0000ff80", "line 3: to see through a color, write glass after it"),
+    ("turn z 45", "line 3: cubes only turn in steps of 90 degrees"),
+    ("mirror w", "line 3: the axis has to be x, y or z"),
+    ("cube R at 1 2", "line 3: expected three whole numbers, for x, y and z"),
+    ("move 2147483647 0 0\nmove 1 0 0", "line 4: 2147483648 0 0 is past the edge of the grid"),
+  )
+  expect mistake_in("house Aino\ncolor R red\n{rest}") == message
+}
+
+expect mistake_in("# nothing") == "the drawing is empty"
+expect mistake_in("| R") == "line 1: a drawing begins with: house NAME"
+expect parse("house Aino\ncolor R red\n| R\ncube R at 0 0 0") fails PartsCollide { .. }
+
+test "a house has room for 256 colors" {
+  letters = List.filled_by(256, i => Char.of(u32(0x4e00 + i)) else panic("it's a Chinese letter"))
+  text =
+    "house Aino\n" + letters.map(letter => "color {letter} red\n").join("") + "| {letters[255]}"
+  expect parse(text).parts[0].blocks == [block(0, 0, 0, 255)]
+  expect mistake_in(text + "\ncolor R red") == "line 259: a palette only holds 256 colors"
+}
