@@ -1,0 +1,55 @@
+// Reads and saves the files that the command line names.
+import cli
+import io
+import ./failure { Failure, refused }
+import ./model_file { Model }
+import ./names
+
+// Puts the file's name before each line of the message.
+pub fn problem_in(file: cli.File, message: Str) -> Failure {
+  refused(message.lines().map(line => "{file.text()}: {line}").join("\n"))
+}
+
+fn file_error(error: io.Error) -> Failure {
+  Failure { kind: :file_error, message: "{error.unquoted()}" }
+}
+
+pub fn read_text(file: cli.File) -> Text {
+  io.read_text(file.path()) catch e { fail file_error(e) }
+}
+
+pub fn load(file: cli.File) -> Model {
+  contents = io.read(file.path()) catch e { fail file_error(e) }
+  model_file.decode(contents) catch e { fail problem_in(file, "{e}") }
+}
+
+pub fn save(file: cli.File, model: Model) {
+  save_over(file, model_file.encode(model), old_contents => {
+    old_model = model_file.decode(old_contents) catch _ { return false }
+    is_version_of(old_model, model)
+  })
+}
+
+fn is_version_of(old_model: Model, model: Model) -> Bool {
+  match model {
+    :house(house) =>
+      old_model is :house(other) and names.key(other.builder) == names.key(house.builder)
+    :town(_) => old_model is :town(_)
+  }
+}
+
+// A slip in the output's name mustn't cost a child their work, so a file is only replaced by a new
+// version of what it holds.
+fn save_over(file: cli.File, contents: [u8], may_replace: readonly fn([u8]) -> Bool) {
+  io.update(file.path(), existing => {
+    if existing is some(old_contents)
+        and not old_contents.is_empty()
+        and not may_replace(old_contents) {
+      fail problem_in(file, "it holds something else, so remove it or choose another name")
+    }
+
+    copy contents
+  }) catch io.Error(e) {
+    fail file_error(e)
+  }
+}
