@@ -1,19 +1,35 @@
 // The command line. Each command returns the text to print.
 import cli
 import io
+import ./color { max_colors }
 import ./drawing
+import ./failure { refused }
+import ./palette { ColorLimit }
+import ./plan
 import ./report
 import ./storage { problem_in }
+import ./town { Entry, Town }
 
 // Builds a town out of children's cube houses.
 type Command =
-  | make(drawing: cli.File, Output)  // make a house file from a text drawing
+  | make(drawing: cli.File, Output)           // make a house file from a text drawing
+  | build(houses: HouseFiles, BuildOptions)   // combine house files into a town file
+  | lift(town: cli.File, name: Text, Output)  // copy one child's house out of a town
+
+type HouseFiles = List<cli.File> where it.size > 0
+
+data BuildOptions {
+  out: cli.File,                    // the town file to write
+  plan: cli.File?,                  // a text that says where houses stand
+  colors: ColorLimit = max_colors,  // how many colors the town may have
+}
 
 data Output {
   out: cli.File,  // the file to write
 }
 
 Command is cli.Cli
+BuildOptions is cli.Cli { out as "-o --out FILE" }
 Output is cli.Cli { out as "-o --out FILE" }
 
 fn make(file: cli.File, out: cli.File) -> Text {
@@ -23,9 +39,32 @@ fn make(file: cli.File, out: cli.File) -> Text {
   report.house_summary(house)
 }
 
+fn build(files: [cli.File], options: BuildOptions) -> Text {
+  houses = files.map(file => storage.load_house(file))
+  entries = if options.plan is some(file) {
+    text = storage.read_text(file)
+    plan.apply(text, houses) catch e { fail problem_in(file, "{e}") }
+  } else {
+    houses.map(house => Entry { house })
+  }
+
+  town = Town.build(entries, options.colors) catch e { fail refused("{e}") }
+  storage.save(options.out, :town(town))
+  report.town_summary(town)
+}
+
+fn lift(file: cli.File, name: Str, out: cli.File) -> Text {
+  town = storage.load_town(file)
+  house = town.lift(name) else fail problem_in(file, "none of its houses is named {name}")
+  storage.save(out, :house(house))
+  report.house_summary(house)
+}
+
 fn run(command: Command) -> Text {
   match command {
     :make(file, output) => make(file, output.out)
+    :build(files, options) => build(files, options)
+    :lift(file, name, output) => lift(file, name, output.out)
   }
 }
 

@@ -27,6 +27,19 @@ fn with_drawings(scene: fn()) {
   scenarios.run(main, autostart: false, files: [("aino.txt", aino), ("vaino.txt", vaino)], scene)
 }
 
+// The same, with both drawings made into houses.
+fn with_houses(scene: fn()) {
+  with_drawings(() => {
+    for name in ["aino", "vaino"] {
+      expect run_command("make {name}.txt -o {name}.house").exit_code == 0
+    }
+
+    scene()
+  })
+}
+
+const build_both = "build aino.house vaino.house -o our.town"
+
 fn refusal(message: Str) -> CommandResult {
   CommandResult { exit_code: 1, stderr: "town: {message}\n" }
 }
@@ -69,4 +82,63 @@ test "of two children who save to one file at once, one is refused" with scenari
 
 test "whatever fails, a house is saved whole or not at all" with scenarios {
   with_drawings(() => check_all_or_nothing("make aino.txt -o aino.house"))
+}
+
+test "build places the houses, and merges colors only if it has to" with scenarios {
+  with_houses(() => {
+    places = "Aino: 6 cubes, 4 x 3 x 1, at 0 0 0\nVäinö: 2 cubes, 2 x 1 x 1, at 6 0 0\n"
+    expect run_command("{build_both} --colors 4")
+      == CommandResult { stdout: "{places}4 colors, none changed\n" }
+    expect run_command("{build_both} --colors 3")
+      == CommandResult { stdout: "{places}4 colors, merged into 3\n" }
+    for count in [1, 257] {
+      expect run_command("{build_both} --colors {count}").exit_code == 2
+    }
+  })
+}
+
+test "a collision is reported, and leaves the old town as it was" with scenarios {
+  with_houses(() => {
+    expect run_command(build_both).exit_code == 0
+    saved = read_file_bytes("our.town")
+    write_file("plan.txt", "house Aino\nat 0 0 0\nhouse Väinö\nturn z 90\nat 0 1 0")
+    expect run_command("{build_both} --plan plan.txt")
+      == refusal("Aino and Väinö collide in 2 cells, first at 0 1 0")
+    expect read_file_bytes("our.town") == saved
+  })
+}
+
+test "lift gives back the very file, after a turn, a mirror and a merge" with scenarios {
+  with_houses(() => {
+    write_file("plan.txt", "house Aino\nturn x 270\nmirror z\nat -4 7 2")
+    expect run_command("{build_both} --plan plan.txt --colors 2").exit_code == 0
+    for (name, file) in [("Aino", "aino.house"), ("VÄINÖ", "vaino.house")] {
+      expect run_command("lift our.town {name} -o lifted-{file}").exit_code == 0
+      expect read_file_bytes("lifted-{file}") == read_file_bytes(file)
+    }
+
+    expect run_command("lift our.town Eino -o x")
+      == refusal("our.town: none of its houses is named Eino")
+  })
+}
+
+test "files that are mixed up are refused" with scenarios {
+  with_houses(() => {
+    expect run_command(build_both).exit_code == 0
+    expect run_command("build -o aino.house vaino.house") == kept("aino.house")
+    expect run_command("lift our.town Aino -o our.town") == kept("our.town")
+    expect run_command("lift our.town Aino -o vaino.house") == kept("vaino.house")
+    expect run_command("build our.town -o x") == refusal("our.town: it's a town, and not a house")
+    expect run_command("lift aino.house Aino -o x")
+      == refusal("aino.house: it's a house, and not a town")
+    expect run_command("build aino.txt -o x")
+      == refusal("aino.txt: it isn't a house file or a town file")
+  })
+}
+
+test "whatever fails, the town is the old one or the new one" with scenarios {
+  with_houses(() => {
+    expect run_command("build aino.house -o our.town").exit_code == 0
+    check_all_or_nothing(build_both)
+  })
 }

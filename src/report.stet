@@ -1,11 +1,26 @@
 // The text that the commands print.
 import ./house { House }
 import ./space { Bounds }
+import ./town { Town }
 
 pub fn house_summary(house: House) -> Text {
   parts = house.parts.size.with_noun("part", "parts")
   colors = house.palette.size.with_noun("color", "colors")
   "{house.builder}: {cube_count(house)}, {parts}, {colors}, {size(house.bounds())}\n"
+}
+
+pub fn town_summary(town: Town) -> Text {
+  var text = ""
+  for lot in town.lots {
+    text.add(
+      "{lot.house.builder}: {cube_count(lot.house)}, {size(lot.bounds())}, at {lot.corner}\n"
+    )
+  }
+
+  wanted = town.palette.slots.size
+  kept = town.palette.colors.size
+  outcome = if kept == wanted { "none changed" } else { "merged into {kept}" }
+  text + "{wanted.with_noun("color", "colors")}, {outcome}\n"
 }
 
 fn cube_count(house: House) -> Text {

@@ -2,8 +2,10 @@
 import cli
 import io
 import ./failure { Failure, refused }
+import ./house { House }
 import ./model_file { Model }
 import ./names
+import ./town { Town }
 
 // Puts the file's name before each line of the message.
 pub fn problem_in(file: cli.File, message: Str) -> Failure {
@@ -21,6 +23,16 @@ pub fn read_text(file: cli.File) -> Text {
 pub fn load(file: cli.File) -> Model {
   contents = io.read(file.path()) catch e { fail file_error(e) }
   model_file.decode(contents) catch e { fail problem_in(file, "{e}") }
+}
+
+pub fn load_house(file: cli.File) -> House {
+  :house(house) = load(file) else fail problem_in(file, "it's a town, and not a house")
+  house
+}
+
+pub fn load_town(file: cli.File) -> Town {
+  :town(town) = load(file) else fail problem_in(file, "it's a house, and not a town")
+  town
 }
 
 pub fn save(file: cli.File, model: Model) {
