@@ -15,6 +15,7 @@ type Command =
   | make(drawing: cli.File, Output)           // make a house file from a text drawing
   | build(houses: HouseFiles, BuildOptions)   // combine house files into a town file
   | lift(town: cli.File, name: Text, Output)  // copy one child's house out of a town
+  | show(file: cli.File)                      // describe a house or a town
 
 type HouseFiles = List<cli.File> where it.size > 0
 
@@ -60,11 +61,19 @@ fn lift(file: cli.File, name: Str, out: cli.File) -> Text {
   report.house_summary(house)
 }
 
+fn show(file: cli.File) -> Text {
+  match storage.load(file) {
+    :house(house) => report.house_summary(house)
+    :town(town) => report.town_summary(town) + report.color_changes(town.palette)
+  }
+}
+
 fn run(command: Command) -> Text {
   match command {
     :make(file, output) => make(file, output.out)
     :build(files, options) => build(files, options)
     :lift(file, name, output) => lift(file, name, output.out)
+    :show(file) => show(file)
   }
 }
 

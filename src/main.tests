@@ -142,3 +142,13 @@ test "whatever fails, the town is the old one or the new one" with scenarios {
     check_all_or_nothing(build_both)
   })
 }
+
+test "show lists a town's houses, and the colors that changed" with scenarios {
+  with_houses(() => {
+    summary = run_command("{build_both} --colors 3").stdout
+    expect run_command("show our.town")
+      == CommandResult { stdout: "{summary}#be0a00 solid became #c80000 solid\n" }
+    expect run_command("show vaino.house")
+      == CommandResult { stdout: "Väinö: 2 cubes, 1 part, 2 colors, 2 x 1 x 1\n" }
+  })
+}

@@ -1,5 +1,6 @@
 // The text that the commands print.
 import ./house { House }
+import ./palette { Palette }
 import ./space { Bounds }
 import ./town { Town }
 
@@ -21,6 +22,15 @@ pub fn town_summary(town: Town) -> Text {
   kept = town.palette.colors.size
   outcome = if kept == wanted { "none changed" } else { "merged into {kept}" }
   text + "{wanted.with_noun("color", "colors")}, {outcome}\n"
+}
+
+pub fn color_changes(palette: Palette) -> Text {
+  var text = ""
+  for color, slot in palette.slots {
+    if palette.colors[slot] != color { text.add("{color} became {palette.colors[slot]}\n") }
+  }
+
+  text
 }
 
 fn cube_count(house: House) -> Text {
