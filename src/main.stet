@@ -5,6 +5,7 @@ import ./color { max_colors }
 import ./drawing
 import ./failure { refused }
 import ./palette { ColorLimit }
+import ./picture
 import ./plan
 import ./report
 import ./storage { problem_in }
@@ -16,6 +17,7 @@ type Command =
   | build(houses: HouseFiles, BuildOptions)   // combine house files into a town file
   | lift(town: cli.File, name: Text, Output)  // copy one child's house out of a town
   | show(file: cli.File)                      // describe a house or a town
+  | draw(file: cli.File, Output)              // draw a house or a town as an SVG picture
 
 type HouseFiles = List<cli.File> where it.size > 0
 
@@ -68,12 +70,23 @@ fn show(file: cli.File) -> Text {
   }
 }
 
+fn draw(file: cli.File, out: cli.File) -> Text {
+  cubes = match storage.load(file) {
+    :house(house) => house.cubes()
+    :town(town) => town.cubes()
+  }
+
+  storage.save_picture(out, picture.svg(cubes))
+  "{cubes.size.with_noun("cube", "cubes")} drawn\n"
+}
+
 fn run(command: Command) -> Text {
   match command {
     :make(file, output) => make(file, output.out)
     :build(files, options) => build(files, options)
     :lift(file, name, output) => lift(file, name, output.out)
     :show(file) => show(file)
+    :draw(file, output) => draw(file, output.out)
   }
 }
 

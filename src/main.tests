@@ -1,6 +1,7 @@
 // These tests run the real main on a simulated machine.
 import server/scenarios {
-  CommandResult, check_all_or_nothing, check_concurrent, read_file_bytes, run_command, write_file,
+  CommandResult, check_all_or_nothing, check_concurrent, read_file, read_file_bytes, run_command,
+  write_file,
 }
 
 const aino = """
@@ -150,5 +151,17 @@ test "show lists a town's houses, and the colors that changed" with scenarios {
       == CommandResult { stdout: "{summary}#be0a00 solid became #c80000 solid\n" }
     expect run_command("show vaino.house")
       == CommandResult { stdout: "Väinö: 2 cubes, 1 part, 2 colors, 2 x 1 x 1\n" }
+  })
+}
+
+test "draw uses the town's colors, and only replaces a picture" with scenarios {
+  with_houses(() => {
+    expect run_command("draw vaino.house -o our.svg") == CommandResult { stdout: "2 cubes drawn\n" }
+    expect read_file("our.svg") is some(house_svg) and house_svg.contains("#be0a00")
+
+    expect run_command("{build_both} --colors 3").exit_code == 0
+    expect run_command("draw our.town -o our.svg") == CommandResult { stdout: "8 cubes drawn\n" }
+    expect read_file("our.svg") is some(town_svg) and not town_svg.contains("#be0a00")
+    expect run_command("draw our.town -o our.town") == kept("our.town")
   })
 }

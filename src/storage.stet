@@ -5,6 +5,7 @@ import ./failure { Failure, refused }
 import ./house { House }
 import ./model_file { Model }
 import ./names
+import ./picture
 import ./town { Town }
 
 // Puts the file's name before each line of the message.
@@ -40,6 +41,10 @@ pub fn save(file: cli.File, model: Model) {
     old_model = model_file.decode(old_contents) catch _ { return false }
     is_version_of(old_model, model)
   })
+}
+
+pub fn save_picture(file: cli.File, svg: Str) {
+  save_over(file, svg, old_contents => old_contents.starts_with(picture.signature))
 }
 
 fn is_version_of(old_model: Model, model: Model) -> Bool {
