@@ -1,7 +1,18 @@
 #!/bin/sh
-# Runs the built program, $PROGRAM, in an empty folder.
+# Builds the example town with the built program, $PROGRAM, in an empty folder.
 set -eu
+examples=$(dirname "$0")/../examples
 
-printf 'house Aino\ncolor R red\ncolor w red glass\n| RRRw\n' > aino.txt
-"$PROGRAM" make aino.txt -o aino.house > out
-grep -qx 'Aino: 4 cubes, 1 part, 2 colors, 4 x 1 x 1' out
+for child in aino eino helmi vaino; do
+  "$PROGRAM" make "$examples/$child.txt" -o $child.house
+done
+
+"$PROGRAM" build *.house --plan "$examples/plan.txt" --colors 16 -o our.town > out
+grep -qx 'Väinö: 74 cubes, 4 x 8 x 5, at 11 0 0' out
+grep -qx '20 colors, merged into 16' out
+
+"$PROGRAM" draw our.town -o our.svg > out
+grep -qx '439 cubes drawn' out
+
+"$PROGRAM" lift our.town Väinö -o lifted
+cmp lifted vaino.house

@@ -1,0 +1,38 @@
+#!/bin/sh
+# Runs every command on a very large club's work. Each house is a block of 24 x 24 x 24 cubes, with
+# a full palette of its own. To try a larger club, pass the number of houses.
+set -eu
+count=${1:-60}
+
+for child in $(seq "$count"); do
+  LC_ALL=C awk -v child="$child" '
+    # The UTF-8 of 256 letters, from U+0100 on.
+    function letter(n) { return sprintf("%c%c", 196 + int(n / 64), 128 + n % 64) }
+    BEGIN {
+      print "house child", child
+      for (n = 0; n < 256; n++) {
+        shade = (child * 256 + n) * 10368889 % 16777216
+        printf "color %s #%06x %s\n", letter(n), shade, n % 8 ? "solid" : "glass"
+      }
+      print "turn x", child * 90
+      print "mirror y"
+      for (y = 0; y < 24; y++) {
+        printf "|"
+        for (i = 0; i < 24 * 24; i++) printf "%s%s", i % 24 ? "" : " ", letter(cubes++ % 256)
+        print ""
+      }
+    }' > drawing.txt
+  "$PROGRAM" make drawing.txt -o "$child.house" > out
+done
+
+"$PROGRAM" build *.house -o our.town > out
+test "$(tail -n 1 out | tr -d ,)" = "$((count * 256)) colors merged into 256"
+
+"$PROGRAM" show our.town > out
+test "$(grep -c -e 'solid became .* solid' -e 'glass became .* glass' out)" = $((count * 256 - 256))
+
+"$PROGRAM" draw our.town -o our.svg > out
+test "$(tr -d , < out)" = "$((count * 24 * 24 * 24)) cubes drawn"
+
+"$PROGRAM" lift our.town "child $count" -o lifted > out
+cmp lifted "$count.house"
