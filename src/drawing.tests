@@ -47,6 +47,10 @@ test "ä is one cube, however the editor saved it" {
   expect house.parts[0].blocks == [block(0, 0, 0, 0), block(1, 0, 0, 0)]
 }
 
+test "a no-break space is a space" {
+  expect parse("house Aino\ncolor R red\n|\u{a0}R") == parse("house Aino\ncolor R red\n| R")
+}
+
 fn mistake_in(text: Str) -> Text {
   _ = parse(text) catch e { return "{e}" }
   "no mistake"

@@ -21,7 +21,8 @@ pub fn split(text: Str) -> List<Line> {
   normal = unicode.nfc(text.trim_prefix("\u{feff}"))
   var lines = List<Line>()
   for index, line in normal.lines() {
-    words: List<Text> = line.words().map(word => copy word)
+    // A Finnish keyboard types a no-break space if AltGr is still down after the |.
+    words: List<Text> = unicode.words(line).map(word => copy word)
     if words.first() is some(keyword) and not keyword.starts_with("#") {
       lines.push(Line { number: index + 1, keyword, words: copy words[1..] })
     }
