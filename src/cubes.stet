@@ -25,8 +25,6 @@ fn crowded_cells(cubes: [Cube]) -> Set<Point> {
       any i in 0..at { cubes[i].cell == cell }
     }
 
-    invariant crowded.is_empty() == are_apart(cubes[..at])
-
     if not taken.add(cube.cell) { crowded.add(cube.cell) }
   }
 

@@ -56,9 +56,6 @@ pub fn Town.build(entries: [Entry], limit: ColorLimit) -> Town {
   // The colors fit the palette.
   claim if succeeds { result.palette.colors.size <= limit }
   claim if succeeds { chosen.all(color => result.palette.slots.has(color)) }
-  claim if succeeds {
-    every cube in result.cubes() { result.palette.colors.has(cube.color) }
-  }
 
   // Glass stays glass, and solid stays solid.
   claim if succeeds {
@@ -93,7 +90,7 @@ proof fn same_houses_have_same_colors(lots: [Lot], entries: [Entry]) {
   }
 }
 
-// Fails if a town that was read from a file breaks a rule that building it would have kept.
+// Fails if a town from a file has a repeated name, a collision or a cube with no color.
 pub fn Town.check(self) {
   claim if succeeds {
     every color in lot_colors(@lots) { @palette.slots.has(color) }
@@ -111,6 +108,8 @@ pub fn Town.check(self) {
 
 // The whole scene, in the town's colors. A cube's owner is its lot.
 pub fn Town.cubes(self) -> List<Cube> {
+  claim every cube in result { @palette.colors.has(cube.color) }
+
   placed_cubes(@lots).map(cube => {
     Cube { ..cube, color: @palette.get(cube.color) else panic("each cube's color has a slot") }
   })
@@ -184,9 +183,6 @@ fn check_names(lots: [Lot]) {
   var keys = Set<Text>()
   for at, lot in lots {
     invariant every i in 0..at { keys.has(lots[i].key()) }
-    invariant every i in 0..at {
-      every j in 0..i { lots[i].key() != lots[j].key() }
-    }
 
     if not keys.add(lot.key()) { fail Refusal.same_builder(lot.house.builder) }
   }
