@@ -12,3 +12,13 @@
 4. No color changes if they all fit.
 5. The town's colors always fit its palette.
 6. Any child's house can be lifted out of the town just as it went in.
+
+## Other rules
+- A house has at least one cube. A part may have none.
+- Coordinates in drawings and plans, each part's total move and each house's corner have to fit in 32 bits. Parts may nest to any depth.
+- Drawings and plans are UTF-8. A byte-order mark, CR LF and no-break spaces are accepted.
+- Names match whatever their case, but Väinö isn't Vaino.
+- A plan that names a house twice, or one that wasn't given, is refused.
+- Houses with no `at` go in the order of the command line, with two empty cells between them.
+- The difference between two colors is 2r² + 4g² + 3b², of the differences in red, green and blue. Ties go by the colors' values, so the order of the houses never changes what a color becomes.
+- An empty file may be replaced by any output. A damaged house or town isn't replaced.
