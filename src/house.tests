@@ -1,19 +1,17 @@
-import ./motion { Axis, mirror, quarter_turn }
-import ./samples { SmallPoint, row_house, solid }
+import ./by_hand { Sketch, assemble, paints }
+import ./motion { mirror, quarter_turn }
+import ./samples { row_house, solid }
 import ./space { Point }
 
 const red = solid(255, 0, 0)
 
-type Step = turn(Axis) | mirror(Axis)
-data Sketch { parent: u8, steps: List<Step>, move: SmallPoint, cells: List<SmallPoint> }
-
 fn blocks_at(cells: [Point]) -> List<Block> { cells.map(cell => Block { cell, color: 0 }) }
 
-fn house_of(take parts: List<Part>) -> House { House { builder: "Aino", palette: [red], parts } }
+fn house_of(take parts: List<Part>) -> House { House { builder: "Aino", palette: paints, parts } }
 
-fn Sketch.part(self, at: Int) -> Part {
+fn part_of(sketch: Sketch, at: Int) -> Part {
   var orientation = upright
-  for step in @steps {
+  for step in sketch.steps {
     orientation = orientation.then(match step {
       :turn(axis) => quarter_turn(axis)
       :mirror(axis) => mirror(axis)
@@ -22,56 +20,17 @@ fn Sketch.part(self, at: Int) -> Part {
 
   Part {
     name: "part {at}",
-    parent: if at == 0 { none } else { Int(@parent) % at },
+    parent: if at == 0 { none } else { Int(sketch.parent) % at },
     orientation,
-    move: @move.point(),
-    blocks: blocks_at(@cells.map(cell => cell.point())),
+    move: sketch.move.point(),
+    blocks: sketch.blocks.map(((cell, color)) => Block { cell: cell.point(), color }),
   }
-}
-
-// The model does what a child's hands would: one step at a time, on every cube of a part.
-fn model_cubes(sketches: [Sketch], at: Int) -> List<Cube> {
-  var cubes = sketches[at].cells.map(cell => Cube { cell: cell.point(), color: red, owner: at })
-  for child in at + 1..sketches.size {
-    if Int(sketches[child].parent) % child == at { cubes.append(model_cubes(sketches, child)) }
-  }
-
-  if cubes.is_empty() { return [] }
-  for step in sketches[at].steps { model_step(edit cubes, step) }
-  move = sketches[at].move
-  for edit cube in cubes {
-    cube.cell = Point(cube.cell.x + move.x, cube.cell.y + move.y, cube.cell.z + move.z)
-  }
-
-  cubes
-}
-
-fn model_step(edit cubes: List<Cube>, step: Step) {
-  (west, east) = ends(cubes.map(cube => cube.cell.x))
-  (north, south) = ends(cubes.map(cube => cube.cell.y))
-  (bottom, top) = ends(cubes.map(cube => cube.cell.z))
-  for edit cube in cubes {
-    Point { x, y, z } = cube.cell
-    cube.cell = match step {
-      :mirror(:x) => Point(west + east - x, y, z)
-      :mirror(:y) => Point(x, north + south - y, z)
-      :mirror(:z) => Point(x, y, bottom + top - z)
-      :turn(:x) => Point(x, north + top - z, bottom + y - north)
-      :turn(:y) => Point(west + z - bottom, y, bottom + east - x)
-      :turn(:z) => Point(west + south - y, north + x - west, z)
-    }
-  }
-}
-
-fn ends(numbers: [Int]) -> (Int, Int) {
-  in_order = numbers.sorted()
-  (in_order[0], in_order[in_order.size - 1])
 }
 
 test "nested turns and mirrors match a slow model" (sketches: List<Sketch>) {
-  if sketches.all(sketch => sketch.cells.is_empty()) { return }
-  house = house_of(List.filled_by(sketches.size, at => sketches[at].part(at)))
-  expect house.cubes() == model_cubes(sketches, 0).sorted_by(cube => cube.owner)
+  if sketches.all(sketch => sketch.blocks.is_empty()) { return }
+  house = house_of(List.filled_by(sketches.size, at => part_of(sketches[at], at)))
+  expect house.cubes() == assemble(sketches).sorted_by(cube => cube.owner)
 }
 
 test "a mirrored house carries its turned wing along" {
