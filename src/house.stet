@@ -1,8 +1,14 @@
 // One child's model: a palette, and a tree of parts that are made of blocks.
+part house_shape, proofs/house
+
 import ./color { Color, Colors }
 import ./cubes { Cube, are_apart, describe, find_collisions }
 import ./motion { Motion, Orientation, upright }
 import ./names { Name }
+import ./shapes {
+  Spot, are_congruent, carried, corner_of, is_box_around, moved, put_down, puts_down, spot_of,
+  steps_apart,
+}
 import ./space { Bounds, SavedPoint, enclose, origin }
 
 // A cube as its part holds it. `color` is a position in the house's palette.
@@ -37,41 +43,97 @@ pub fn House.cubes(self) -> List<Cube> {
   // However the parts are turned, each block becomes one cube of its own color.
   claim result.map(cube => cube.color) == @block_colors()
 
+  // Each cube is where its part, and the parts around that, have carried it.
+  claim result.map(cube => spot_of(cube.cell)) == @shape()
+
   motions = part_motions(@parts)
   var cubes = List<Cube>()
   for owner, part in @parts {
-    cubes.append(part.blocks.map(block => {
+    invariant cubes.map(cube => spot_of(cube.cell))
+      == range_list(0, owner).flat_map(at => blocks_in_house(@parts, at))
+
+    added = part.blocks.map(block => {
       Cube { cell: motions[owner].apply(block.cell), color: @palette[block.color], owner }
-    }))
+    })
+
+    prove added.map(cube => spot_of(cube.cell)) == blocks_in_house(@parts, owner)
+    cubes.append(added)
   }
 
   cubes
 }
 
 pub fn House.bounds(self) -> Bounds {
+  claim is_box_around(result, @shape())
+
   var bounds: Bounds? = none
-  for cube in @cubes() { enclose(edit bounds, Bounds(cube.cell, cube.cell)) }
+  for at, cube in @cubes() {
+    invariant is_box_around(bounds, @shape()[..at])
+
+    enclose(edit bounds, Bounds(cube.cell, cube.cell))
+  }
+
   bounds else panic("a house has a cube")
 }
 
 // The motion that takes each part's blocks to their places in the house.
 fn part_motions(parts: [Part]) -> List<Motion> {
+  proved require every at, part in parts {
+    if part.parent is some(parent) { parent < at }
+  }
+
+  claim result.size == parts.size
+  claim every at in 0..parts.size { takes_into_house(result[at], parts, at) }
+
   var motions = List.filled(parts.size, Motion { orientation: upright, slide: origin })
 
   // From the leaves up, since the spot that a part turns on depends on the parts inside it.
   var contents = List<Bounds?>.filled(parts.size, none)
   for at, part in reverse parts {
-    for block in part.blocks { enclose(edit contents[at], Bounds(block.cell, block.cell)) }
+    invariant motions.size == parts.size and contents.size == parts.size
+    invariant every i in 0..at { is_box_around(contents[i], inner_shape(parts, i, at)) }
+    invariant every i in at..parts.size { takes_into_parent(motions[i], parts, i) }
+
+    spec before = contents
+    for done, block in part.blocks {
+      invariant contents.size == parts.size
+      invariant every i in 0..at { contents[i] == before[i] }
+      invariant is_box_around(
+        contents[at],
+        inner_shape(parts, at, at + 1) + part.own_shape()[..done],
+      )
+
+      enclose(edit contents[at], Bounds(block.cell, block.cell))
+    }
+
+    prove is_box_around(contents[at], whole_shape(parts, at))
     bounds = contents[at] else continue  // There's nothing in this part to move.
     motions[at] = Motion.placing(bounds, part.orientation, bounds.low.plus(part.move))
+    spec shape = whole_shape(parts, at)
+    spec corner = corner_of(shape).plus(part.move)
+    prove puts_down(motions[at], shape, part.orientation, corner)
     if part.parent is some(parent) {
+      proof shapes.box_goes_along(bounds, shape, motions[at], corner)
       enclose(edit contents[parent], motions[at].apply_to_bounds(bounds))
+      prove is_box_around(contents[parent], inner_shape(parts, parent, at)) by {
+        spec earlier = inner_shape(parts, parent, at + 1)
+        spec placed = put_down(shape, part.orientation, corner)
+        prove inner_shape(parts, parent, at) == earlier + placed
+        if earlier.size > 0 { shapes.start_of_both(earlier, placed) }
+      }
     }
   }
 
   // From the root down, since a part goes wherever its parent does.
   for at, part in parts {
-    if part.parent is some(parent) { motions[at] = motions[at].then(motions[parent]) }
+    invariant motions.size == parts.size
+    invariant every i in 0..at { takes_into_house(motions[i], parts, i) }
+    invariant every i in at..parts.size { takes_into_parent(motions[i], parts, i) }
+
+    if part.parent is some(parent) {
+      proof goes_with_parent(parts, at, parent, motions[at], motions[parent])
+      motions[at] = motions[at].then(motions[parent])
+    }
   }
 
   motions
