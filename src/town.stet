@@ -6,6 +6,7 @@ import ./house { House }
 import ./motion { Motion, Orientation, upright }
 import ./names { Name }
 import ./palette { ColorLimit, Palette, without_repeats }
+import ./shapes { Spot, are_congruent, corner_of, is_box_around, put_down, spot_of }
 import ./space { Bounds, Point, SavedPoint, enclose, origin }
 import ./streets
 
@@ -22,6 +23,32 @@ pub type Town { pub readonly palette: Palette, pub readonly lots: List<Lot> }
 pub Town is Bytes
 
 spec fn lot_colors(lots: [Lot]) -> [Color] { lots.flat_map(lot => lot.house.block_colors()) }
+
+// The cells that a house fills in the town.
+pub spec fn Lot.shape(self) -> [Spot] { put_down(@house.shape(), @orientation, spot_of(@corner)) }
+
+pub spec fn scene_of(lots: [Lot]) -> [Spot] { lots.flat_map(lot => lot.shape()) }
+
+// A house in the town has the shape that its child built, and stands at its lot's corner.
+pub proof fn stands_as_built(lot: Lot) {
+  claim are_congruent(lot.shape(), lot.house.shape())
+  claim corner_of(lot.shape()) == spot_of(lot.corner)
+
+  lot.house.has_a_cube()
+  shapes.put_down_keeps_shape(lot.house.shape(), lot.orientation, spot_of(lot.corner))
+  shapes.put_down_stands_at(lot.house.shape(), lot.orientation, spot_of(lot.corner))
+}
+
+// Whether each house has a lot, turned as the plan says, and at its `at` or else on the ground.
+pub spec fn follow_plan(lots: [Lot], entries: [Entry]) -> Bool {
+  lots.size == entries.size and every i, lot in lots { lot.follows(entries[i]) }
+}
+
+spec fn Lot.follows(self, entry: Entry) -> Bool {
+  @house == entry.house
+    and @orientation == entry.placement.orientation
+    and if entry.placement.corner is some(corner) { @corner == corner } else { @corner.z == 0 }
+}
 
 pub type Refusal =
   | same_builder(Name)
@@ -52,6 +79,9 @@ pub fn Town.build(entries: [Entry], limit: ColorLimit) -> Town {
   claim if succeeds and result.cubes() returns scene {
     scene.size == chosen.size and are_apart(scene)
   }
+
+  // Each house is turned and placed as the plan says.
+  claim if succeeds { follow_plan(result.lots, entries) }
 
   // The colors fit the palette.
   claim if succeeds { result.palette.colors.size <= limit }
@@ -108,6 +138,7 @@ pub fn Town.check(self) {
 
 // The whole scene, in the town's colors. A cube's owner is its lot.
 pub fn Town.cubes(self) -> List<Cube> {
+  claim result.map(cube => spot_of(cube.cell)) == scene_of(@lots)
   claim every cube in result { @palette.colors.has(cube.color) }
 
   placed_cubes(@lots).map(cube => {
@@ -122,18 +153,23 @@ pub fn Town.lift(self, builder: Str) -> House? {
 
 fn Lot.key(self) -> Text { names.key(@house.builder) }
 
-pub fn Lot.bounds(self) -> Bounds { placed_bounds(@house, @orientation, @corner) }
+pub fn Lot.bounds(self) -> Bounds {
+  claim is_box_around(result, @shape())
+
+  placed_bounds(@house, @orientation, @corner)
+}
 
 fn placed_bounds(house: House, orientation: Orientation, corner: Point) -> Bounds {
+  claim is_box_around(result, put_down(house.shape(), orientation, spot_of(corner)))
+
   bounds = house.bounds()
-  Motion.placing(bounds, orientation, corner).apply_to_bounds(bounds)
+  motion = Motion.placing(bounds, orientation, corner)
+  proof shapes.box_goes_along(bounds, house.shape(), motion, spot_of(corner))
+  motion.apply_to_bounds(bounds)
 }
 
 fn place(entries: [Entry]) -> List<Lot> {
-  claim if succeeds { result.size == entries.size }
-  claim if succeeds {
-    every i, lot in result { lot.house == entries[i].house }
-  }
+  claim if succeeds { follow_plan(result, entries) }
 
   var taken: Bounds? = none, unplaced_sizes = List<Point>()
   for Entry { house, placement } in entries {
@@ -161,12 +197,15 @@ fn place(entries: [Entry]) -> List<Lot> {
 // The whole scene, in the children's own colors.
 fn placed_cubes(lots: [Lot]) -> List<Cube> {
   claim result.map(cube => cube.color) == lot_colors(lots)
+  claim result.map(cube => spot_of(cube.cell)) == scene_of(lots)
 
   var cubes = List<Cube>()
   for owner, lot in lots {
     motion = Motion.placing(lot.house.bounds(), lot.orientation, lot.corner)
-    cubes.append(lot.house.cubes()
-      .map(cube => Cube { ..cube, cell: motion.apply(cube.cell), owner }))
+    added = lot.house.cubes().map(cube => Cube { ..cube, cell: motion.apply(cube.cell), owner })
+    prove shapes.puts_down(motion, lot.house.shape(), lot.orientation, spot_of(lot.corner))
+    prove added.map(cube => spot_of(cube.cell)) == lot.shape()
+    cubes.append(added)
   }
 
   cubes

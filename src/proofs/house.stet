@@ -39,3 +39,5 @@ proof fn keeps_steps(parts: [Part], at: Int, a: Spot, b: Spot) {
   about spot_in_house(parts, at, a), spot_in_house(parts, at, b)
   claim steps_apart(spot_in_house(parts, at, a), spot_in_house(parts, at, b)) == steps_apart(a, b)
 }
+
+pub proof fn House.has_a_cube(self) { claim @shape().size > 0 }
