@@ -17,6 +17,8 @@ type Reader {
 }
 
 pub fn parse(text: Str) -> House {
+  claim if succeeds { result.is_valid() }
+
   all_lines = lines.split(text)
   heading = all_lines.first() else fail overall_mistake("the drawing is empty")
   if heading.keyword != "house" { fail heading.mistake("a drawing begins with: house NAME") }

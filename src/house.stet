@@ -2,12 +2,12 @@
 part house_shape, proofs/house
 
 import ./color { Color, Colors }
-import ./cubes { Cube, are_apart, describe, find_collisions }
+import ./cubes { Cube, apart_means_no_overlap, are_apart, describe, find_collisions }
 import ./motion { Motion, Orientation, upright }
 import ./names { Name }
 import ./shapes {
-  Spot, are_congruent, carried, corner_of, is_box_around, moved, put_down, puts_down, spot_of,
-  steps_apart,
+  Spot, are_congruent, carried, corner_of, has_no_overlap, is_box_around, moved, put_down,
+  puts_down, spot_of, steps_apart,
 }
 import ./space { Bounds, SavedPoint, enclose, origin }
 
@@ -147,11 +147,16 @@ pub PartsCollide is Shown {
   }
 }
 
+pub spec fn House.is_valid(self) -> Bool { has_no_overlap(@shape()) }
+
 // Fails if one of the house's cubes would hide another.
 pub fn House.check(self) {
   claim succeeds == are_apart(@cubes())
+  claim succeeds == @is_valid()
 
-  if find_collisions(@cubes()) is some(collisions) {
+  cubes = @cubes()
+  proof apart_means_no_overlap(cubes)
+  if find_collisions(cubes) is some(collisions) {
     fail PartsCollide { collisions: describe(collisions, @parts.map(part => part.name)) }
   }
 }

@@ -4,12 +4,16 @@ import io
 import ./color { max_colors }
 import ./drawing
 import ./failure { refused }
+import ./model_file
 import ./palette { ColorLimit }
 import ./picture
 import ./plan
 import ./report
 import ./storage { problem_in }
 import ./town { Entry, Town }
+
+// A house or a town is only saved by `storage.save`, which needs a proof that it can be read again.
+claim never uses model_file.encode except [storage.save]
 
 // Builds a town out of children's cube houses.
 type Command =

@@ -5,7 +5,6 @@ import server/scenarios {
 }
 import ./by_hand { Sketch, Step, assemble, paints, parts_inside, put_down, share_a_cell }
 import ./cubes { Cube }
-import ./model_file
 import ./samples { SmallPoint }
 import ./space { Point }
 

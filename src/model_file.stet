@@ -12,6 +12,13 @@ pub type Model = house(House) | town(Town)
 
 Model is Bytes { is_saved = true }
 
+pub spec fn Model.is_valid(self) -> Bool {
+  match self {
+    :house(house) => house.is_valid()
+    :town(town) => town.is_valid()
+  }
+}
+
 const signature = "CUBETOWN"
 
 pub table Unreadable | message: Str {
@@ -33,6 +40,13 @@ pub fn encode(model: Model) -> List<u8> {
 
 // Another program may have written the file, so the rules are checked again.
 pub fn decode(file: [u8]) -> Model {
+  claim if succeeds { result.is_valid() }
+
+  // A valid house or town that was saved is never refused, and comes back as it was.
+  claim every saved: Model {
+    if saved.is_valid() and encode(saved) == file { succeeds and result == saved }
+  }
+
   model = unpack(file)
   match model {
     :house(house) => house.check()

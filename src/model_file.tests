@@ -1,8 +1,8 @@
 import ./house { Block, Part, PartsCollide }
-import ./motion { quarter_turn }
+import ./motion { Orientation, quarter_turn }
 import ./samples { glass, row_house, solid }
-import ./space { Point }
-import ./town { Entry }
+import ./space { Point, SavedPoint }
+import ./town { Entry, Placement }
 
 fn sample_house() -> House {
   var house = row_house("Aino", [solid(1, 2, 3), solid(1, 2, 4), glass(7, 8, 9)])
@@ -24,6 +24,12 @@ fn sample_town() -> Town {
 test "a house and a town read back" {
   model = each(Model.house(sample_house()), :town(sample_town()))
   expect decode(encode(model)) == model
+}
+
+test "a town reads back wherever its house stands" (orientation: Orientation, corner: SavedPoint) {
+  entry = Entry { house: sample_house(), placement: Placement { orientation, corner } }
+  town = Model.town(Town.build([entry], 2))
+  expect decode(encode(town)) == town
 }
 
 test "a file that's cut short or changed anywhere is refused" {

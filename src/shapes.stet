@@ -60,6 +60,16 @@ pub spec fn put_down(shape: [Spot], orientation: Orientation, corner: Spot) -> [
   shape.map(spot => carried(spot, shape, orientation, corner))
 }
 
+pub spec fn has_no_overlap(shape: [Spot]) -> Bool {
+  every i in 0..shape.size {
+    every j in 0..i { shape[i] != shape[j] }
+  }
+}
+
+pub spec fn share_a_spot(a: [Spot], b: [Spot]) -> Bool {
+  any spot in a { b.has(spot) }
+}
+
 pub spec fn steps_apart(a: Spot, b: Spot) -> Int {
   (a.x - b.x).abs() + (a.y - b.y).abs() + (a.z - b.z).abs()
 }
@@ -74,6 +84,10 @@ pub spec fn are_congruent(a: [Spot], b: [Spot]) -> Bool {
 // A shape that's put down has lost no cube, and isn't stretched or torn.
 pub proof fn put_down_keeps_shape(shape: [Spot], orientation: Orientation, corner: Spot) {
   claim are_congruent(put_down(shape, orientation, corner), shape)
+}
+
+pub proof fn put_down_hides_nothing(shape: [Spot], orientation: Orientation, corner: Spot) {
+  claim has_no_overlap(put_down(shape, orientation, corner)) == has_no_overlap(shape)
 }
 
 // It stands at the corner that was asked for, whatever its width.
@@ -152,4 +166,9 @@ pub proof fn box_goes_along(bounds: Bounds, shape: [Spot], motion: Motion, corne
   }
 
   box_after_putting_down(shape, motion.orientation, corner)
+}
+
+pub proof fn overlap_in_both(a: [Spot], b: [Spot]) {
+  claim has_no_overlap(a + b)
+    == (has_no_overlap(a) and has_no_overlap(b) and not share_a_spot(a, b))
 }

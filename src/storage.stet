@@ -22,6 +22,8 @@ pub fn read_text(file: cli.File) -> Text {
 }
 
 pub fn load(file: cli.File) -> Model {
+  claim if succeeds { result.is_valid() }
+
   contents = io.read(file.path()) catch e { fail file_error(e) }
   model_file.decode(contents) catch e { fail problem_in(file, "{e}") }
 }
@@ -37,6 +39,9 @@ pub fn load_town(file: cli.File) -> Town {
 }
 
 pub fn save(file: cli.File, model: Model) {
+  // Whatever a command saves can be read again, as `model_file.decode` claims.
+  proved require model.is_valid()
+
   save_over(file, model_file.encode(model), old_contents => {
     old_model = model_file.decode(old_contents) catch _ { return false }
     is_version_of(old_model, model)

@@ -1,12 +1,12 @@
 // A town: everybody's houses, each in its place, with one palette.
 import bytes { Bytes }
 import ./color { Color }
-import ./cubes { Cube, are_apart, describe, find_collisions }
+import ./cubes { Cube, apart_means_no_overlap, are_apart, describe, find_collisions }
 import ./house { House }
 import ./motion { Motion, Orientation, upright }
 import ./names { Name }
 import ./palette { ColorLimit, Palette, without_repeats }
-import ./shapes { Spot, are_congruent, corner_of, is_box_around, put_down, spot_of }
+import ./shapes { Spot, are_congruent, corner_of, has_no_overlap, is_box_around, put_down, spot_of }
 import ./space { Bounds, Point, SavedPoint, enclose, origin }
 import ./streets
 
@@ -48,6 +48,18 @@ spec fn Lot.follows(self, entry: Entry) -> Bool {
   @house == entry.house
     and @orientation == entry.placement.orientation
     and if entry.placement.corner is some(corner) { @corner == corner } else { @corner.z == 0 }
+}
+
+pub spec fn Town.is_valid(self) -> Bool {
+  have_own_names(@lots)
+    and has_no_overlap(scene_of(@lots))
+    and every color in lot_colors(@lots) { @palette.slots.has(color) }
+}
+
+spec fn have_own_names(lots: [Lot]) -> Bool {
+  every i in 0..lots.size {
+    every j in 0..i { lots[i].key() != lots[j].key() }
+  }
 }
 
 pub type Refusal =
@@ -97,6 +109,9 @@ pub fn Town.build(entries: [Entry], limit: ColorLimit) -> Town {
     every i, cube in result.cubes() { cube.color == chosen[i] }
   }
 
+  // It can be saved, and read again.
+  claim if succeeds { result.is_valid() }
+
   // Every house can be lifted out as it went in.
   claim if succeeds {
     every entry in entries { result.lift(entry.house.builder) == entry.house }
@@ -122,6 +137,7 @@ proof fn same_houses_have_same_colors(lots: [Lot], entries: [Entry]) {
 
 // Fails if a town from a file has a repeated name, a collision or a cube with no color.
 pub fn Town.check(self) {
+  claim succeeds == @is_valid()
   claim if succeeds {
     every color in lot_colors(@lots) { @palette.slots.has(color) }
   }
@@ -147,6 +163,9 @@ pub fn Town.cubes(self) -> List<Cube> {
 }
 
 pub fn Town.lift(self, builder: Str) -> House? {
+  claim if @is_valid() and result is some(house) { house.is_valid() }
+
+  proof houses_are_valid(@lots)
   key = names.key(builder)
   @lots.first_where(lot => lot.key() == key)?.house
 }
@@ -213,15 +232,14 @@ fn placed_cubes(lots: [Lot]) -> List<Cube> {
 
 // A house is lifted out by its name, so a second one with that name would be out of reach.
 fn check_names(lots: [Lot]) {
-  claim if succeeds {
-    every i in 0..lots.size {
-      every j in 0..i { lots[i].key() != lots[j].key() }
-    }
-  }
+  claim succeeds == have_own_names(lots)
 
   var keys = Set<Text>()
   for at, lot in lots {
     invariant every i in 0..at { keys.has(lots[i].key()) }
+    invariant every key in keys {
+      any i in 0..at { lots[i].key() == key }
+    }
 
     if not keys.add(lot.key()) { fail Refusal.same_builder(lot.house.builder) }
   }
@@ -230,8 +248,24 @@ fn check_names(lots: [Lot]) {
 fn check_collisions(cubes: [Cube], lots: [Lot]) {
   // Only a real collision is refused.
   claim succeeds == are_apart(cubes)
+  claim succeeds == has_no_overlap(cubes.map(cube => spot_of(cube.cell)))
 
+  proof apart_means_no_overlap(cubes)
   if find_collisions(cubes) is some(collisions) {
     fail Refusal.collisions(describe(collisions, lots.map(lot => lot.house.builder)))
+  }
+}
+
+proof fn houses_are_valid(lots: [Lot]) {
+  claim if has_no_overlap(scene_of(lots)) {
+    every lot in lots { lot.house.is_valid() }
+  }
+
+  if lots.last() is some(lot) {
+    spec earlier = lots[..lots.size - 1]
+    houses_are_valid(earlier)
+    prove scene_of(lots) == scene_of(earlier) + lot.shape()
+    shapes.overlap_in_both(scene_of(earlier), lot.shape())
+    shapes.put_down_hides_nothing(lot.house.shape(), lot.orientation, spot_of(lot.corner))
   }
 }
