@@ -4,7 +4,7 @@ import ./space { Bounds, Point, origin }
 const street_width = 2
 
 // Whether there's a street between two boxes, with `b` to the east or the south of `a`.
-spec fn is_across_street(a: Bounds, b: Bounds) -> Bool {
+pub spec fn is_across_street(a: Bounds, b: Bounds) -> Bool {
   b.low.x - a.high.x > street_width or b.low.y - a.high.y > street_width
 }
 

@@ -1,4 +1,6 @@
 // A town: everybody's houses, each in its place, with one palette.
+part town_shape, proofs/town
+
 import bytes { Bytes }
 import ./color { Color }
 import ./cubes { Cube, apart_means_no_overlap, are_apart, describe, find_collisions }
@@ -6,7 +8,10 @@ import ./house { House }
 import ./motion { Motion, Orientation, upright }
 import ./names { Name }
 import ./palette { ColorLimit, Palette, without_repeats }
-import ./shapes { Spot, are_congruent, corner_of, has_no_overlap, is_box_around, put_down, spot_of }
+import ./shapes {
+  Spot, are_congruent, corner_of, length, share_a_spot, has_no_overlap, is_box_around, put_down,
+  spot_of,
+}
 import ./space { Bounds, Point, SavedPoint, enclose, origin }
 import ./streets
 
@@ -23,32 +28,6 @@ pub type Town { pub readonly palette: Palette, pub readonly lots: List<Lot> }
 pub Town is Bytes
 
 spec fn lot_colors(lots: [Lot]) -> [Color] { lots.flat_map(lot => lot.house.block_colors()) }
-
-// The cells that a house fills in the town.
-pub spec fn Lot.shape(self) -> [Spot] { put_down(@house.shape(), @orientation, spot_of(@corner)) }
-
-pub spec fn scene_of(lots: [Lot]) -> [Spot] { lots.flat_map(lot => lot.shape()) }
-
-// A house in the town has the shape that its child built, and stands at its lot's corner.
-pub proof fn stands_as_built(lot: Lot) {
-  claim are_congruent(lot.shape(), lot.house.shape())
-  claim corner_of(lot.shape()) == spot_of(lot.corner)
-
-  lot.house.has_a_cube()
-  shapes.put_down_keeps_shape(lot.house.shape(), lot.orientation, spot_of(lot.corner))
-  shapes.put_down_stands_at(lot.house.shape(), lot.orientation, spot_of(lot.corner))
-}
-
-// Whether each house has a lot, turned as the plan says, and at its `at` or else on the ground.
-pub spec fn follow_plan(lots: [Lot], entries: [Entry]) -> Bool {
-  lots.size == entries.size and every i, lot in lots { lot.follows(entries[i]) }
-}
-
-spec fn Lot.follows(self, entry: Entry) -> Bool {
-  @house == entry.house
-    and @orientation == entry.placement.orientation
-    and if entry.placement.corner is some(corner) { @corner == corner } else { @corner.z == 0 }
-}
 
 pub spec fn Town.is_valid(self) -> Bool {
   have_own_names(@lots)
@@ -94,6 +73,11 @@ pub fn Town.build(entries: [Entry], limit: ColorLimit) -> Town {
 
   // Each house is turned and placed as the plan says.
   claim if succeeds { follow_plan(result.lots, entries) }
+  claim if succeeds { leave_streets(result.lots, entries) }
+
+  // It's refused for a collision only if the children asked for one, and never on the streets.
+  claim if fails :collisions(_) { not avoid_collisions(entries) }
+  claim if succeeds { avoid_collisions(entries) }
 
   // The colors fit the palette.
   claim if succeeds { result.palette.colors.size <= limit }
@@ -120,6 +104,7 @@ pub fn Town.build(entries: [Entry], limit: ColorLimit) -> Town {
   lots = place(entries)
   check_names(lots)
   cubes = placed_cubes(lots)
+  proof only_plans_collide(lots, entries)
   check_collisions(cubes, lots)
   wanted = cubes.map(cube => cube.color)
   prove wanted == chosen by { same_houses_have_same_colors(lots, entries) }
@@ -165,7 +150,7 @@ pub fn Town.cubes(self) -> List<Cube> {
 pub fn Town.lift(self, builder: Str) -> House? {
   claim if @is_valid() and result is some(house) { house.is_valid() }
 
-  proof houses_are_valid(@lots)
+  proof overlap_in_scene(@lots)
   key = names.key(builder)
   @lots.first_where(lot => lot.key() == key)?.house
 }
@@ -189,10 +174,15 @@ fn placed_bounds(house: House, orientation: Orientation, corner: Point) -> Bound
 
 fn place(entries: [Entry]) -> List<Lot> {
   claim if succeeds { follow_plan(result, entries) }
+  claim if succeeds { leave_streets(result, entries) }
 
   var taken: Bounds? = none, unplaced_sizes = List<Point>()
-  for Entry { house, placement } in entries {
+  for at, Entry { house, placement } in entries {
+    invariant are_measured(entries, at, unplaced_sizes, taken)
+
     bounds = placed_bounds(house, placement.orientation, placement.corner else origin)
+    proof measures(entries[at], bounds)
+    proof plots_go_in_order(entries, at)
     if placement.corner is none {
       unplaced_sizes.push(bounds.size())
     } else {
@@ -201,7 +191,18 @@ fn place(entries: [Entry]) -> List<Lot> {
   }
 
   var plots = streets.line_up(unplaced_sizes, taken).reversed(), lots = List<Lot>()
-  for Entry { house, placement } in entries {
+  spec all_plots = plots.reversed()
+  for at, Entry { house, placement } in entries {
+    invariant lots.size == at and every i in 0..at { lots[i].follows(entries[i]) }
+    invariant plots.size == all_plots.size - plot_number(entries, at)
+    invariant every k in 0..plots.size { plots[k] == all_plots[all_plots.size - 1 - k] }
+    invariant every i in 0..at {
+      if entries[i].is_unplaced() {
+        plot_number(entries, i) < all_plots.size
+          and lots[i].corner == all_plots[plot_number(entries, i)].low
+      }
+    }
+
     corner: Point = placement.corner else (plots.pop() else panic("each of them has a plot")).low
     lots.push(Lot {
       house,
@@ -210,6 +211,7 @@ fn place(entries: [Entry]) -> List<Lot> {
     })
   }
 
+  proof plots_leave_streets(lots, entries, unplaced_sizes, taken, all_plots)
   lots
 }
 
@@ -253,19 +255,5 @@ fn check_collisions(cubes: [Cube], lots: [Lot]) {
   proof apart_means_no_overlap(cubes)
   if find_collisions(cubes) is some(collisions) {
     fail Refusal.collisions(describe(collisions, lots.map(lot => lot.house.builder)))
-  }
-}
-
-proof fn houses_are_valid(lots: [Lot]) {
-  claim if has_no_overlap(scene_of(lots)) {
-    every lot in lots { lot.house.is_valid() }
-  }
-
-  if lots.last() is some(lot) {
-    spec earlier = lots[..lots.size - 1]
-    houses_are_valid(earlier)
-    prove scene_of(lots) == scene_of(earlier) + lot.shape()
-    shapes.overlap_in_both(scene_of(earlier), lot.shape())
-    shapes.put_down_hides_nothing(lot.house.shape(), lot.orientation, spot_of(lot.corner))
   }
 }

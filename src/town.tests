@@ -1,3 +1,4 @@
+import ./house { Block }
 import ./motion { mirror, quarter_turn }
 import ./samples { SmallPoint, glass, row_house, solid }
 
@@ -56,6 +57,41 @@ test "houses on the streets never collide" (corner: SmallPoint, turns: List<Orie
   })
 
   expect Town.build(entries, 2).lots.map(lot => lot.orientation) == turns
+}
+
+// A solid block, so that any overlap is a collision. Its drawing needn't start at the origin.
+type Side = Int where 1 <= it <= 6
+data Slab { start: SmallPoint, sides: (Side, Side, Side), orientation: Orientation }
+
+fn Slab.entry(self, number: Int, corner: SavedPoint?) -> Entry {
+  (width, depth, height) = @sides
+  var house = row_house("child {number}", [red])
+  house.parts[0].blocks = List.filled_by(width * depth * height, i => Block {
+    cell: @start.point().plus(Point(i % width, i / width % depth, i / width / depth)),
+    color: 0,
+  })
+
+  Entry { house, placement: Placement { orientation: @orientation, corner } }
+}
+
+test "solid houses have two empty cells between them" (slabs: List<Slab>, corner: SmallPoint) {
+  entries =
+    List.filled_by(slabs.size, i => slabs[i].entry(i, if i == 1 { corner.point() } else { none }))
+  town = Town.build(entries, 2)
+  var boxes = List<Bounds?>.filled(slabs.size, none)
+  for cube in town.cubes() {
+    enclose(edit boxes[cube.owner], Bounds(cube.cell, cube.cell))
+  }
+
+  expect boxes == town.lots.map(lot => some(lot.bounds()))
+
+  for i, a in boxes.filter_map(box => box) {
+    for b in boxes[..i].filter_map(box => box) {
+      expect [a.low.x - b.high.x, b.low.x - a.high.x, a.low.y - b.high.y, b.low.y - a.high.y].any(
+        gap => gap > 2
+      )
+    }
+  }
 }
 
 test "a color that no cube has takes no room" {

@@ -1,0 +1,150 @@
+// Why the houses on the streets never collide.
+part of town
+
+// How many houses before this one need a plot.
+spec fn plot_number(entries: [Entry], at: Int) -> Int {
+  claim result >= 0
+
+  if at <= 0 or at > entries.size { return 0 }
+  plot_number(entries, at - 1) + if entries[at - 1].is_unplaced() { 1 } else { 0 }
+}
+
+proof fn plots_go_in_order(entries: [Entry], at: Int) {
+  require 0 <= at <= entries.size
+  claim every i in 0..at {
+    if entries[i].is_unplaced() { plot_number(entries, i) < plot_number(entries, at) }
+  }
+}
+
+proof fn measures(entry: Entry, bounds: Bounds) {
+  spec corner = spot_of(entry.placement.corner else origin)
+
+  require is_box_around(bounds, put_down(entry.house.shape(), entry.placement.orientation, corner))
+
+  claim spot_of(bounds.low) == corner
+  claim bounds.high.x == corner.x + entry.width() - 1
+    and bounds.high.y == corner.y + entry.depth() - 1
+
+  shapes.box_after_putting_down(entry.house.shape(), entry.placement.orientation, corner)
+}
+
+// A house with an `at` is in the area that's taken, and any other has its size in the list.
+spec fn is_measured(entry: Entry, number: Int, sizes: [Point], taken: Bounds?) -> Bool {
+  if entry.placement.corner is some(corner) {
+    taken is some(area)
+      and corner.y + entry.depth() - 1 <= area.high.y
+      and corner.x + entry.width() - 1 <= area.high.x
+  } else {
+    0 <= number < sizes.size
+      and sizes[number].x == entry.width()
+      and sizes[number].y == entry.depth()
+  }
+}
+
+spec fn are_measured(entries: [Entry], done: Int, sizes: [Point], taken: Bounds?) -> Bool {
+  done <= entries.size and sizes.size == plot_number(entries, done) and every i in 0..done {
+    is_measured(entries[i], plot_number(entries, i), sizes, taken)
+  }
+}
+
+proof fn plots_leave_streets(
+  lots: [Lot],
+  entries: [Entry],
+  sizes: [Point],
+  taken: Bounds?,
+  plots: [Bounds],
+) {
+  require follow_plan(lots, entries), are_measured(entries, entries.size, sizes, taken)
+  require plots.size == sizes.size
+  require every k, plot in plots {
+    plot.high.x - plot.low.x + 1 == sizes[k].x and plot.high.y - plot.low.y + 1 == sizes[k].y
+  }
+
+  require every i in 0..plots.size {
+    every j in 0..i { streets.is_across_street(plots[j], plots[i]) }
+  }
+
+  require if taken is some(area) {
+    every plot in plots { streets.is_across_street(area, plot) }
+  }
+
+  require every i in 0..lots.size {
+    if entries[i].is_unplaced() {
+      plot_number(entries, i) < plots.size and lots[i].corner == plots[plot_number(entries, i)].low
+    }
+  }
+
+  claim leave_streets(lots, entries)
+
+  prove every i in 0..lots.size {
+    every j in 0..i {
+      if entries[j].is_unplaced() { plot_number(entries, j) < plot_number(entries, i) }
+    }
+  } by {
+    plots_go_in_order(entries, i)
+  }
+}
+
+proof fn overlap_in_scene(lots: [Lot]) {
+  claim has_no_overlap(scene_of(lots)) == every i in 0..lots.size {
+    lots[i].house.is_valid()
+      and every j in 0..i { not share_a_spot(lots[j].shape(), lots[i].shape()) }
+  }
+
+  if lots.last() is some(lot) {
+    spec earlier = lots[..lots.size - 1]
+    overlap_in_scene(earlier)
+    prove scene_of(lots) == scene_of(earlier) + lot.shape()
+    shapes.overlap_in_both(scene_of(earlier), lot.shape())
+    shapes.put_down_hides_nothing(lot.house.shape(), lot.orientation, spot_of(lot.corner))
+    shares_with_scene(earlier, lot.shape())
+  }
+}
+
+proof fn shares_with_scene(lots: [Lot], shape: [Spot]) {
+  claim share_a_spot(scene_of(lots), shape)
+    == any j in 0..lots.size { share_a_spot(lots[j].shape(), shape) }
+
+  if lots.last() is some(lot) {
+    spec earlier = lots[..lots.size - 1]
+    shares_with_scene(earlier, shape)
+    prove scene_of(lots) == scene_of(earlier) + lot.shape()
+    prove share_a_spot(scene_of(lots), shape)
+      == (share_a_spot(scene_of(earlier), shape) or share_a_spot(lot.shape(), shape))
+  }
+}
+
+proof fn stays_on_lot(lot: Lot, entry: Entry) {
+  require lot.follows(entry)
+  claim every spot in lot.shape() {
+    lot.corner.x <= spot.x < lot.corner.x + entry.width()
+      and lot.corner.y <= spot.y < lot.corner.y + entry.depth()
+  }
+
+  lot.house.has_a_cube()
+  shapes.box_after_putting_down(lot.house.shape(), lot.orientation, spot_of(lot.corner))
+}
+
+proof fn collide_as_planned(lots: [Lot], entries: [Entry], i: Int, j: Int) {
+  require follow_plan(lots, entries), leave_streets(lots, entries), 0 <= j < i < lots.size
+  claim share_a_spot(lots[j].shape(), lots[i].shape())
+    == share_a_spot(entries[j].planned_shape(), entries[i].planned_shape())
+
+  stays_on_lot(lots[i], entries[i])
+  stays_on_lot(lots[j], entries[j])
+}
+
+proof fn only_plans_collide(lots: [Lot], entries: [Entry]) {
+  require follow_plan(lots, entries), leave_streets(lots, entries)
+  claim has_no_overlap(scene_of(lots)) == avoid_collisions(entries)
+
+  overlap_in_scene(lots)
+  prove every i in 0..lots.size {
+    every j in 0..i {
+      share_a_spot(lots[j].shape(), lots[i].shape())
+        == share_a_spot(entries[j].planned_shape(), entries[i].planned_shape())
+    }
+  } by {
+    collide_as_planned(lots, entries, i, j)
+  }
+}
