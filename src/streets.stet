@@ -8,6 +8,9 @@ pub spec fn is_across_street(a: Bounds, b: Bounds) -> Bool {
   b.low.x - a.high.x > street_width or b.low.y - a.high.y > street_width
 }
 
+// How far these boxes could reach to the east or the south, however they're lined up.
+pub spec fn reach(sizes: [Point]) -> Int { sizes.sum(size => size.x + size.y + street_width) }
+
 // Returns a box of each size. They stand on the ground in rows, south of all that's `taken`, with
 // about as many rows as there are boxes in a row.
 pub fn line_up(sizes: [Point], taken: Bounds?) -> List<Bounds> {
@@ -22,6 +25,13 @@ pub fn line_up(sizes: [Point], taken: Bounds?) -> List<Bounds> {
     every plot in result { is_across_street(area, plot) }
   }
 
+  // The plots stay within reach of the first one.
+  spec west = if taken is some(area) { area.low.x } else { 0 }
+  spec north = if taken is some(area) { area.high.y + street_width + 1 } else { 0 }
+  claim every plot in result {
+    west <= plot.low.x <= west + reach(sizes) and north <= plot.low.y <= north + reach(sizes)
+  }
+
   start = if taken is some(area) {
     Point(area.low.x, area.high.y + street_width + 1, 0)
   } else {
@@ -31,6 +41,13 @@ pub fn line_up(sizes: [Point], taken: Bounds?) -> List<Bounds> {
   row_length = ceil_sqrt(sizes.size)
   var plots = List<Bounds>(), corner = start, next_row_y = start.y
   for at, size in sizes {
+    invariant west <= corner.x <= west + reach(sizes[..at])
+    invariant north <= corner.y <= next_row_y <= north + reach(sizes[..at])
+    invariant every plot in plots {
+      west <= plot.low.x <= west + reach(sizes[..at])
+        and north <= plot.low.y <= north + reach(sizes[..at])
+    }
+
     if at % row_length == 0 { corner = Point(start.x, next_row_y, 0) }
     plots.push(Bounds { low: corner, high: corner.plus(size).minus(Point(1, 1, 1)) })
     next_row_y = max(next_row_y, corner.y + size.y + street_width)

@@ -41,6 +41,14 @@ spec fn have_own_names(lots: [Lot]) -> Bool {
   }
 }
 
+spec fn have_own_builders(entries: [Entry]) -> Bool {
+  every i in 0..entries.size {
+    every j in 0..i {
+      names.key(entries[i].house.builder) != names.key(entries[j].house.builder)
+    }
+  }
+}
+
 pub type Refusal =
   | same_builder(Name)
   | no_room(Name)
@@ -78,6 +86,11 @@ pub fn Town.build(entries: [Entry], limit: ColorLimit) -> Town {
   // It's refused for a collision only if the children asked for one, and never on the streets.
   claim if fails :collisions(_) { not avoid_collisions(entries) }
   claim if succeeds { avoid_collisions(entries) }
+
+  // Houses with their own names are accepted, unless they collide or run off the grid.
+  claim if have_room(entries) {
+    succeeds == (have_own_builders(entries) and avoid_collisions(entries))
+  }
 
   // The colors fit the palette.
   claim if succeeds { result.palette.colors.size <= limit }
@@ -175,10 +188,14 @@ fn placed_bounds(house: House, orientation: Orientation, corner: Point) -> Bound
 fn place(entries: [Entry]) -> List<Lot> {
   claim if succeeds { follow_plan(result, entries) }
   claim if succeeds { leave_streets(result, entries) }
+  claim if fails { fails :no_room(_) and not have_room(entries) }
 
   var taken: Bounds? = none, unplaced_sizes = List<Point>()
   for at, Entry { house, placement } in entries {
     invariant are_measured(entries, at, unplaced_sizes, taken)
+    invariant if are_near(entries, entries.size) {
+      is_within_reach(entries[..at], unplaced_sizes, taken)
+    }
 
     bounds = placed_bounds(house, placement.orientation, placement.corner else origin)
     proof measures(entries[at], bounds)

@@ -60,3 +60,17 @@ spec fn avoid_collisions(entries: [Entry]) -> Bool {
     }
   }
 }
+
+// Whether the streets are sure to stay on the grid, which ends after about two billion cells.
+spec fn have_room(entries: [Entry]) -> Bool {
+  if entries.all(entry => not entry.is_unplaced()) { return true }
+  total_length(entries) <= 1_000_000_000 and every entry in entries {
+    if entry.placement.corner is some(corner) {
+      corner.x <= 1_000_000_000 and corner.y <= 1_000_000_000
+    }
+  }
+}
+
+spec fn total_length(entries: [Entry]) -> Int {
+  entries.sum(entry => entry.width() + entry.depth() + 2)
+}

@@ -148,3 +148,20 @@ proof fn only_plans_collide(lots: [Lot], entries: [Entry]) {
     collide_as_planned(lots, entries, i, j)
   }
 }
+
+// Every `at` so far is within a billion cells.
+spec fn are_near(entries: [Entry], done: Int) -> Bool {
+  done <= entries.size and every i in 0..done {
+    if entries[i].placement.corner is some(corner) {
+      corner.x <= 1_000_000_000 and corner.y <= 1_000_000_000
+    }
+  }
+}
+
+spec fn is_within_reach(entries: [Entry], sizes: [Point], taken: Bounds?) -> Bool {
+  area = taken else return streets.reach(sizes) <= total_length(entries)
+  -(1 << 31) <= area.low.x <= 1_000_000_000
+    and -(1 << 31) <= area.low.y
+    and streets.reach(sizes) <= total_length(entries)
+    and area.high.y + streets.reach(sizes) <= 1_000_000_000 + total_length(entries)
+}
