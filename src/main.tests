@@ -81,6 +81,36 @@ test "a house only replaces the same child's house" with scenarios {
   })
 }
 
+test "a child may change how their name is capitalized" with scenarios {
+  with_houses(() => {
+    write_file("vaino.txt", vaino.replace("Väinö", "VÄINÖ"))
+    expect run_command("make vaino.txt -o vaino.house").exit_code == 0
+  })
+}
+
+test "each output replaces an empty file, but no other kind of file" with scenarios {
+  command = each("make aino.txt", "build aino.house", "lift our.town Aino", "draw our.town")
+  with_houses(() => {
+    expect run_command(build_both).exit_code == 0
+    var others: List<List<u8>> = [copy "<svg>a drawing of my own</svg>".bytes, [0]]
+    for name in ["aino.house", "our.town"] {
+      damaged = read_file_bytes(name) else panic("it was saved")
+      others.push(copy damaged[..damaged.size - 1])
+    }
+
+    for contents in others {
+      write_file("out", contents)
+      expect run_command("{command} -o out") == kept("out")
+      expect read_file_bytes("out") == contents
+    }
+
+    write_file("out", "")
+    expect run_command("{command} -o out").exit_code == 0
+    expect run_command("{command} -o new").exit_code == 0
+    expect read_file_bytes("out") == read_file_bytes("new")
+  })
+}
+
 test "of two children who save to one file at once, one is refused" with scenarios {
   with_drawings(() => check_concurrent("make aino.txt -o my.house", "make vaino.txt -o my.house"))
 }

@@ -1,5 +1,6 @@
+import ./drawing
 import ./house { Block, Part, PartsCollide }
-import ./motion { Orientation, quarter_turn }
+import ./motion { Orientation, mirror, quarter_turn }
 import ./samples { glass, row_house, solid }
 import ./space { Point, SavedPoint }
 import ./town { Entry, Placement }
@@ -30,6 +31,28 @@ test "a town reads back wherever its house stands" (orientation: Orientation, co
   entry = Entry { house: sample_house(), placement: Placement { orientation, corner } }
   town = Model.town(Town.build([entry], 2))
   expect decode(encode(town)) == town
+}
+
+// The first version of the program saved these. Children keep their files, so don't make them anew.
+const old_house: [u8] = embed "golden/aino.house"
+const old_town: [u8] = embed "golden/aino.town"
+
+test "the files of the first version still read" {
+  house = drawing.parse("""
+    house Aino
+    color R #010203
+    color S #010204
+    color w #070809 glass
+    | RSw
+    part roof
+      turn y 90
+      move -2 0 1
+      | RR
+    end
+    """)
+  placement = Placement { orientation: mirror(:x), corner: Point(5, -6, -7) }
+  expect decode(old_house) == :house(house)
+  expect decode(old_town) == :town(Town.build([Entry { house, placement }], 2))
 }
 
 test "a file that's cut short or changed anywhere is refused" {
