@@ -21,6 +21,8 @@ pub fn Color.hex(self) -> Text { "#{@red.hex(2)}{@green.hex(2)}{@blue.hex(2)}" }
 // A number that no other color has, for putting colors in a fixed order.
 pub fn Color.code(self) -> Int { ((Int(@material) * 256 + @red) * 256 + @green) * 256 + @blue }
 
+pub proof fn codes_differ(a: Color, b: Color) { claim (a.code() == b.code()) == (a == b) }
+
 // How different two colors look. The eye notices a change in green most.
 pub fn difference(a: Color, b: Color) -> Int {
   claim result >= 0

@@ -32,6 +32,9 @@ pub fn Palette.fitting(wanted: [Color], limit: ColorLimit) -> Palette {
   claim result.colors.size == min(without_repeats(wanted).size, limit)
   claim every color in wanted { result.slots.has(color) }
 
+  // No color is made up.
+  claim every color in result.colors { wanted.has(color) }
+
   // No color changes if they all fit.
   claim if without_repeats(wanted).size <= limit {
     every color in wanted { result.get(color) == color }
@@ -91,6 +94,7 @@ fn merges_before(a: Pair, b: Pair) -> Bool { a.rank() < b.rank() }
 fn merge_similar(take counts: Map<Color, Int>, limit: ColorLimit) -> Map<Color, Int> {
   claim result.size == min((old counts).size, limit)
   claim if (old counts).size <= limit { identical(result, old counts) }
+  claim every color, _ in result { (old counts).has(color) }
 
   // The queue has each color's best pair. Colors only ever leave, so a pair that has lost its
   // second color ranks no later than its replacement, and needn't be replaced until it comes up.

@@ -78,7 +78,19 @@ fn model_colors(wanted: [Color], limit: Int) -> List<Color?> {
 }
 
 test "merging matches a slow model, in either order" (paints: List<Paint>, limit: SmallLimit) {
-  wanted = paints.map(paint => paint.color())
+  expect_model_colors(paints.map(paint => paint.color()), limit)
+}
+
+test "so does merging colors that are far apart" (wanted: List<Color>, limit: SmallLimit) {
+  expect_model_colors(wanted, limit)
+}
+
+test "even black and white are merged, to leave room for glass" {
+  palette = Palette.fitting([solid(0, 0, 0), solid(255, 255, 255), glass(0, 0, 0)], 2)
+  expect palette.get(solid(0, 0, 0)) == solid(255, 255, 255)
+}
+
+fn expect_model_colors(wanted: [Color], limit: SmallLimit) {
   for palette in [Palette.fitting(wanted, limit), Palette.fitting(wanted.reversed(), limit)] {
     expect wanted.map(color => palette.get(color)) == model_colors(wanted, limit)
   }

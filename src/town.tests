@@ -94,6 +94,13 @@ test "solid houses have two empty cells between them" (slabs: List<Slab>, corner
   }
 }
 
+test "of two similar colors, the one with more cubes in the whole town is kept" {
+  (common, rare) = each((red, brick), (brick, red))
+  rows: List<List<Color>> = [[rare, rare, common, window], [common], [common]]
+  entries = List.filled_by(3, i => Entry { house: row_house("child {i}", rows[i]) })
+  expect Town.build(entries, 2).palette.get(rare) == common
+}
+
 test "a color that no cube has takes no room" {
   var house = row_house("Aino", [red, brick])
   house.palette.push(window)
