@@ -1,5 +1,5 @@
 import ./house { PartsCollide }
-import ./motion { mirror, quarter_turn }
+import ./motion { Axis, mirror, quarter_turn, upright }
 import ./samples { glass, solid }
 
 fn block(x: Int, y: Int, z: Int, color: u8) -> Block { Block { cell: Point(x, y, z), color } }
@@ -42,6 +42,21 @@ test "every kind of line" {
   }
 }
 
+test "rows go south, and layers go up" {
+  house = parse("house Aino\ncolor R red\n| R.. ... ... .R.\n| ... ... ... ...\n| ... ... ..R ...")
+  expect house.parts[0].blocks == [block(0, 0, 0, 0), block(1, 0, 3, 0), block(2, 2, 2, 0)]
+}
+
+test "every angle turns the way that it says" {
+  (degrees, quarters) =
+    each((0, 0), (90, 1), (180, 2), (270, 3), (360, 0), (450, 1), (-90, 3), (-180, 2))
+  axis = each(Axis.all)
+  var expected = upright
+  for _ in 0..quarters { expected = expected.then(quarter_turn(axis)) }
+  house = parse("house Aino\ncolor R red\n| R\nturn {axis.name} {degrees}")
+  expect house.parts[0].orientation == expected
+}
+
 test "ä is one cube, however the editor saved it" {
   house = parse("\u{feff}house Väinö\r\ncolor ä red\r\n| a\u{308}ä\r\n")
   expect house.parts[0].blocks == [block(0, 0, 0, 0), block(1, 0, 0, 0)]
@@ -61,15 +76,22 @@ test "a mistake is explained, with its line" {
     ("", "the house has no cubes"),
     ("| R\npart roof", "the part roof has no end"),
     ("end", "line 3: there's no part to end"),
+    ("part roof\nend roof", "line 4: expected nothing after end"),
+    ("roof", "line 3: expected color, |, cube, part, end, turn, mirror or move"),
     ("part", "line 3: expected a printable name after part"),
     ("| RB", "line 3: the letter B has no color yet"),
     ("| RR RR\n| RRRR", "line 4: this row doesn't line up with the part's first row"),
+    ("color B", "line 3: expected a letter and a color, as in: color w #aaddff glass"),
     ("color R blue", "line 3: the letter R already has a color"),
     ("color . blue", "line 3: a color's letter has to be one character, and not a dot"),
     ("color B sininen", "line 3: sininen isn't a color like red or #ff0000"),
     ("color B #0000ff80", "line 3: to see through a color, write glass after it"),
     ("turn z 45", "line 3: cubes only turn in steps of 90 degrees"),
+    ("turn z", "line 3: expected an axis and an angle, as in: turn z 90"),
+    ("turn z left", "line 3: left isn't a whole number"),
+    ("mirror", "line 3: expected an axis, as in: mirror x"),
     ("mirror w", "line 3: the axis has to be x, y or z"),
+    ("cube R 1 2 3", "line 3: expected a line like: cube R at 0 0 5"),
     ("cube R at 1 2", "line 3: expected three whole numbers, for x, y and z"),
     ("move 2147483647 0 0\nmove 1 0 0", "line 4: 2147483648 0 0 is past the edge of the grid"),
   )

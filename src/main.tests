@@ -143,6 +143,59 @@ test "a collision is reported, and leaves the old town as it was" with scenarios
   })
 }
 
+test "houses with no `at` go in the order of the command line" with scenarios {
+  with_houses(() => {
+    write_file("plan.txt", "house Aino\nturn x 90\nhouse Väinö\nturn z 90")
+    expect run_command("build vaino.house aino.house --plan plan.txt -o our.town").stdout == """
+      Väinö: 2 cubes, 1 x 2 x 1, at 0 0 0
+      Aino: 6 cubes, 4 x 1 x 3, at 3 0 0
+      4 colors, none changed\n
+      """
+  })
+}
+
+test "a town has room for 256 colors, unless it's told otherwise" with scenarios {
+  with_drawings(() => {
+    var text = "house Eino\n"
+    for x in 0..256 {
+      letter = Char.of(u32(0x4e00 + x)) else panic("it's a Chinese letter")
+      text.add("color {letter} #{x.hex(6)}\ncube {letter} at {x} 0 0\n")
+    }
+
+    write_file("eino.txt", text)
+    expect run_command("make eino.txt -o eino.house").exit_code == 0
+    expect run_command("build eino.house -o our.town").stdout
+      .ends_with("256 colors, none changed\n")
+  })
+}
+
+test "every collision gets a line of its own" with scenarios {
+  with_drawings(() => {
+    write_file("eino.txt", "house Eino\ncolor R red\n| RR\npart a\n| R\nend\npart b\n| .R\nend")
+    expect run_command("make eino.txt -o eino.house") == CommandResult {
+      exit_code: 1,
+      stderr: """
+        town: eino.txt: the parts house and a collide in 1 cell, first at 0 0 0
+        town: eino.txt: the parts house and b collide in 1 cell, first at 1 0 0\n
+        """,
+    }
+  })
+}
+
+test "build says why it refuses a plan or a name" with scenarios {
+  (text, message) = each(
+    ("house Eino", "plan.txt: line 1: none of the houses is named Eino"),
+    ("house Aino\nat 0 2147483647 0", "the next free place for Väinö is past the edge of the grid"),
+  )
+  with_houses(() => {
+    write_file("plan.txt", text)
+    expect run_command("{build_both} --plan plan.txt") == refusal(message)
+    expect run_command("{build_both} aino.house")
+      == refusal("two houses are named Aino, so give one of them another name")
+    expect read_file_bytes("our.town") is none
+  })
+}
+
 test "lift gives back the very file, after a turn, a mirror and a merge" with scenarios {
   with_houses(() => {
     write_file("plan.txt", "house Aino\nturn x 270\nmirror z\nat -4 7 2")
@@ -236,7 +289,12 @@ fn make_houses(club: Club) -> List<Child> {
     is_house = not cubes.is_empty() and not share_a_cell(cubes)
     made = run_command("make drawing.txt -o {builders.size}.house")
     expect made.exit_code == if is_house { 0 } else { 1 }
-    if is_house { builders.push(child) }
+    if not is_house { continue }
+
+    expect run_command("draw {builders.size}.house -o house.svg").exit_code == 0
+    expect read_file("house.svg") is some(svg)
+      and svg.lines().sorted() == picture.svg(cubes).lines().sorted()
+    builders.push(child)
   }
 
   builders

@@ -101,6 +101,11 @@ test "of two similar colors, the one with more cubes in the whole town is kept" 
   expect Town.build(entries, 2).palette.get(rare) == common
 }
 
+test "the streets are about as many as the houses on each" {
+  entries = List.filled_by(10, i => Entry { house: row_house("child {i}", [red]) })
+  expect Town.build(entries, 2).lots.map(lot => lot.corner.y) == [0, 0, 0, 0, 3, 3, 3, 3, 6, 6]
+}
+
 test "a color that no cube has takes no room" {
   var house = row_house("Aino", [red, brick])
   house.palette.push(window)
