@@ -1,6 +1,5 @@
 // Cubes that have reached their places, and the collisions between them.
 import ./color { Color }
-import ./shapes { has_no_overlap, spot_of }
 import ./space { Point }
 
 // `owner` is the number of a part in a house, or of a house in a town.
@@ -13,10 +12,6 @@ pub spec fn are_apart(cubes: [Cube]) -> Bool {
   every i in 0..cubes.size {
     every j in 0..i { cubes[i].cell != cubes[j].cell }
   }
-}
-
-pub proof fn apart_means_no_overlap(cubes: [Cube]) {
-  claim are_apart(cubes) == has_no_overlap(cubes.map(cube => spot_of(cube.cell)))
 }
 
 // The cells that have more than one cube.

@@ -2,7 +2,7 @@
 part house_shape, proofs/house
 
 import ./color { Color, Colors }
-import ./cubes { Cube, apart_means_no_overlap, are_apart, describe, find_collisions }
+import ./cubes { Cube, are_apart, describe, find_collisions }
 import ./motion { Motion, Orientation, upright }
 import ./names { Name }
 import ./shapes {
@@ -154,9 +154,7 @@ pub fn House.check(self) {
   claim succeeds == are_apart(@cubes())
   claim succeeds == @is_valid()
 
-  cubes = @cubes()
-  proof apart_means_no_overlap(cubes)
-  if find_collisions(cubes) is some(collisions) {
+  if find_collisions(@cubes()) is some(collisions) {
     fail PartsCollide { collisions: describe(collisions, @parts.map(part => part.name)) }
   }
 }

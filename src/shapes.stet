@@ -2,6 +2,8 @@
 //
 // None of this is built into the program, and it mustn't call the code that it judges. That code
 // only looks at the box around a shape, while these definitions look at every cube.
+part proofs/shapes
+
 import ./motion { Axis, Motion, Orientation, Source }
 import ./space { Bounds, Point }
 
@@ -86,6 +88,7 @@ pub proof fn put_down_keeps_shape(shape: [Spot], orientation: Orientation, corne
   claim are_congruent(put_down(shape, orientation, corner), shape)
 }
 
+// No two of its cubes land in one cell.
 pub proof fn put_down_hides_nothing(shape: [Spot], orientation: Orientation, corner: Spot) {
   claim has_no_overlap(put_down(shape, orientation, corner)) == has_no_overlap(shape)
 }
@@ -104,71 +107,4 @@ pub spec fn is_box_around(bounds: Bounds?, shape: [Spot]) -> Bool {
     and box.high.x == high(shape, :x)
     and box.high.y == high(shape, :y)
     and box.high.z == high(shape, :z)
-}
-
-// Where a motion takes a spot.
-pub spec fn moved(spot: Spot, motion: Motion) -> Spot {
-  Spot {
-    x: spot.along(motion.orientation.x) + motion.slide.x,
-    y: spot.along(motion.orientation.y) + motion.slide.y,
-    z: spot.along(motion.orientation.z) + motion.slide.z,
-  }
-}
-
-// Whether a motion turns a shape, and puts it down at `corner`.
-pub spec fn puts_down(
-  motion: Motion,
-  shape: [Spot],
-  orientation: Orientation,
-  corner: Spot,
-) -> Bool {
-  motion.orientation == orientation
-    and motion.slide.x == corner.x - start(shape, orientation.x)
-    and motion.slide.y == corner.y - start(shape, orientation.y)
-    and motion.slide.z == corner.z - start(shape, orientation.z)
-}
-
-// The box around two shapes.
-pub proof fn start_of_both(a: [Spot], b: [Spot]) {
-  require a.size > 0, b.size > 0
-  claim every direction: Source {
-    start(a + b, direction) == min(start(a, direction), start(b, direction))
-  }
-}
-
-pub proof fn box_after_putting_down(shape: [Spot], orientation: Orientation, corner: Spot) {
-  require shape.size > 0
-
-  spec after = put_down(shape, orientation, corner)
-  claim corner_of(after) == corner
-  claim high(after, :x) == corner.x + length(shape, orientation.x.axis) - 1
-  claim high(after, :y) == corner.y + length(shape, orientation.y.axis) - 1
-  claim high(after, :z) == corner.z + length(shape, orientation.z.axis) - 1
-}
-
-// The code can place a shape by the box around it.
-pub proof fn placing_puts_down(
-  bounds: Bounds,
-  shape: [Spot],
-  orientation: Orientation,
-  corner: Point,
-) {
-  require is_box_around(bounds, shape)
-  claim if Motion.placing(bounds, orientation, corner) returns motion {
-    puts_down(motion, shape, orientation, spot_of(corner))
-  }
-}
-
-pub proof fn box_goes_along(bounds: Bounds, shape: [Spot], motion: Motion, corner: Spot) {
-  require is_box_around(bounds, shape), puts_down(motion, shape, motion.orientation, corner)
-  claim if motion.apply_to_bounds(bounds) returns box {
-    is_box_around(box, put_down(shape, motion.orientation, corner))
-  }
-
-  box_after_putting_down(shape, motion.orientation, corner)
-}
-
-pub proof fn overlap_in_both(a: [Spot], b: [Spot]) {
-  claim has_no_overlap(a + b)
-    == (has_no_overlap(a) and has_no_overlap(b) and not share_a_spot(a, b))
 }

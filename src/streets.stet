@@ -43,10 +43,6 @@ pub fn line_up(sizes: [Point], taken: Bounds?) -> List<Bounds> {
   for at, size in sizes {
     invariant west <= corner.x <= west + reach(sizes[..at])
     invariant north <= corner.y <= next_row_y <= north + reach(sizes[..at])
-    invariant every plot in plots {
-      west <= plot.low.x <= west + reach(sizes[..at])
-        and north <= plot.low.y <= north + reach(sizes[..at])
-    }
 
     if at % row_length == 0 { corner = Point(start.x, next_row_y, 0) }
     plots.push(Bounds { low: corner, high: corner.plus(size).minus(Point(1, 1, 1)) })

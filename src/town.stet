@@ -3,13 +3,13 @@ part town_shape, proofs/town
 
 import bytes { Bytes }
 import ./color { Color }
-import ./cubes { Cube, apart_means_no_overlap, are_apart, describe, find_collisions }
+import ./cubes { Cube, are_apart, describe, find_collisions }
 import ./house { House }
 import ./motion { Motion, Orientation, upright }
 import ./names { Name }
 import ./palette { ColorLimit, Palette, without_repeats }
 import ./shapes {
-  Spot, are_congruent, corner_of, length, share_a_spot, has_no_overlap, is_box_around, put_down,
+  Spot, are_congruent, corner_of, has_no_overlap, is_box_around, length, put_down, share_a_spot,
   spot_of,
 }
 import ./space { Bounds, Point, SavedPoint, enclose, origin }
@@ -269,7 +269,6 @@ fn check_collisions(cubes: [Cube], lots: [Lot]) {
   claim succeeds == are_apart(cubes)
   claim succeeds == has_no_overlap(cubes.map(cube => spot_of(cube.cell)))
 
-  proof apart_means_no_overlap(cubes)
   if find_collisions(cubes) is some(collisions) {
     fail Refusal.collisions(describe(collisions, lots.map(lot => lot.house.builder)))
   }

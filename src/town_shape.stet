@@ -11,7 +11,6 @@ pub proof fn stands_as_built(lot: Lot) {
   claim are_congruent(lot.shape(), lot.house.shape())
   claim corner_of(lot.shape()) == spot_of(lot.corner)
 
-  lot.house.has_a_cube()
   shapes.put_down_keeps_shape(lot.house.shape(), lot.orientation, spot_of(lot.corner))
   shapes.put_down_stands_at(lot.house.shape(), lot.orientation, spot_of(lot.corner))
 }

@@ -22,7 +22,6 @@ proof fn goes_with_parent(parts: [Part], at: Size, parent: Size, inner: Motion, 
   if inner.then(outer) returns both and not whole_shape(parts, at).is_empty() {
     prove every spot: Spot { moved(spot, both) == spot_in_house(parts, at, spot) } by {
       prove moved(spot, both) == moved(moved(spot, inner), outer)
-      prove spot_in_house(parts, at, spot) == spot_in_house(parts, parent, moved(spot, inner))
     }
   }
 }

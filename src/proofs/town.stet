@@ -80,8 +80,6 @@ proof fn plots_leave_streets(
     every j in 0..i {
       if entries[j].is_unplaced() { plot_number(entries, j) < plot_number(entries, i) }
     }
-  } by {
-    plots_go_in_order(entries, i)
   }
 }
 
@@ -95,7 +93,6 @@ proof fn overlap_in_scene(lots: [Lot]) {
     spec earlier = lots[..lots.size - 1]
     overlap_in_scene(earlier)
     prove scene_of(lots) == scene_of(earlier) + lot.shape()
-    shapes.overlap_in_both(scene_of(earlier), lot.shape())
     shapes.put_down_hides_nothing(lot.house.shape(), lot.orientation, spot_of(lot.corner))
     shares_with_scene(earlier, lot.shape())
   }
@@ -108,9 +105,6 @@ proof fn shares_with_scene(lots: [Lot], shape: [Spot]) {
   if lots.last() is some(lot) {
     spec earlier = lots[..lots.size - 1]
     shares_with_scene(earlier, shape)
-    prove scene_of(lots) == scene_of(earlier) + lot.shape()
-    prove share_a_spot(scene_of(lots), shape)
-      == (share_a_spot(scene_of(earlier), shape) or share_a_spot(lot.shape(), shape))
   }
 }
 
@@ -130,6 +124,7 @@ proof fn collide_as_planned(lots: [Lot], entries: [Entry], i: Int, j: Int) {
   claim share_a_spot(lots[j].shape(), lots[i].shape())
     == share_a_spot(entries[j].planned_shape(), entries[i].planned_shape())
 
+  // Neither house leaves its lot, so a street between the lots keeps them apart.
   stays_on_lot(lots[i], entries[i])
   stays_on_lot(lots[j], entries[j])
 }
