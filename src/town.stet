@@ -96,6 +96,11 @@ pub fn Town.build(entries: [Entry], limit: ColorLimit) -> Town {
   claim if succeeds { result.palette.colors.size <= limit }
   claim if succeeds { chosen.all(color => result.palette.slots.has(color)) }
 
+  // No color is made up.
+  claim if succeeds {
+    every color in result.palette.colors { chosen.has(color) }
+  }
+
   // Glass stays glass, and solid stays solid.
   claim if succeeds {
     every i, cube in result.cubes() { cube.color.material == chosen[i].material }
