@@ -12,6 +12,9 @@
 4. No color changes if they all fit.
 5. The town's colors always fit its palette.
 6. Any child's house can be lifted out of the town just as it went in.
+7. A house or a town that was saved can be read again.
+8. A house in the town has the shape that its child built, and stands at its `at`.
+9. Given houses and a plan that can be read, a town is only refused for a repeated name, a real collision or a street past the edge of the grid. Houses with no `at` never collide.
 
 ## Other rules
 - A house has at least one cube. A part may have none.

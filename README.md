@@ -60,14 +60,32 @@ Turns and mirrors happen in the order that they're written, and on the spot: the
 A town has up to 256 colors, or as few as 2 with `--colors`. If the cubes have more, the two most similar are merged into the one with more cubes, until they fit. Each cube then gets the closest color that's left, glass for glass and solid for solid.
 
 ## What's proved
+**Where the cubes go**
 - A turn, mirror or move never puts two cubes in one cell or bends a shape, whatever its width.
-- A town that's built has one cube for each cube of each house, and no more colors than were allowed.
+- Each block of a house ends up where its part, and then each part around that, carries it. Parts turn on the spot, at any depth.
+- A house in a town has the shape that its child built, turned as planned, with its corner at its `at`. Without an `at` it stands on the ground, with at least two empty cells between it and every other house.
+- A town that's built has one cube for each cube of each house.
+
+**Which towns are built**
+- A collision is only reported if a house's own parts, or two houses with an `at`, want the same cell. Houses on the streets never collide.
+- Houses that don't collide and have different names always make a town, if there's room on the grid. That's proved when they all have an `at`, or when no `at` is over a billion cells east or south, and their widths, depths and streets add up to a billion cells at most.
+
+**Colors**
+- A town has no more colors than were allowed. Each is a color that some child gave a cube.
 - Glass stays glass, and solid stays solid. No color changes if they all fit.
-- Each house lifts out of its town unchanged, and a file unpacks to just what was put in it.
-- The plots along the streets don't touch each other, or the area that's already taken.
 
-These hold for calls that finish. That the program never crashes is only tested.
+**Files**
+- Each house lifts out of its town unchanged.
+- Whatever house or town a command saves, its bytes are accepted when they're read again, and give the same house or town.
 
-**Checked on every run:** that no cube overwrites another, whenever a house or a town is made or read. The check is proved to refuse exactly the scenes in which two cubes share a cell.
+**Where the proofs stop.** They start from the parts and placements that were read from a drawing or a plan, and end at a list of cubes or a file's bytes. They're about calls that finish, so that the program never crashes is only tested. src/shapes.stet, src/house_shape.stet and src/town_shape.stet say what they mean by a shape and its place.
 
-**Only tested:** where nested parts and planned houses end up, and that the streets get the right sizes; which colors are merged; which names count as the same; reading drawings and plans; refusing damaged files; which files may be replaced, and saving through crashes or beside another run; and the reports and pictures.
+**Checked on every run:** that no cube overwrites another and that the houses' names differ, whenever a house or a town is made or read, and that a town from a file has a color for each cube. These checks are proved to refuse just what breaks those rules.
+
+**Only tested**
+- Reading drawings and plans, including which way each `turn` and `mirror` goes. Generated houses with nested parts go through `make`, `build`, `lift` and `draw`, and are compared with a slow model that turns each cube by hand.
+- The picture. Generated scenes are compared with what lines of sight would meet. No test opens it in a browser.
+- Which colors are merged, against a slow model.
+- The order of the houses on the streets, and which names count as the same.
+- Getting the bytes to the disk and back: which files may be replaced, saving through crashes or beside another run, refusing damaged files, and reading the first version's files.
+- The reports and messages, including who is named in a collision.
