@@ -210,6 +210,17 @@ test "lift gives back the very file, after a turn, a mirror and a merge" with sc
   })
 }
 
+test "lift keeps a house that its child has worked on since the town was built" with scenarios {
+  with_houses(() => {
+    expect run_command(build_both).exit_code == 0
+    write_file("aino.txt", aino + "\ncube R at 0 0 1")
+    expect run_command("make aino.txt -o aino.house").exit_code == 0
+    newer = read_file_bytes("aino.house")
+    expect run_command("lift our.town Aino -o aino.house") == kept("aino.house")
+    expect read_file_bytes("aino.house") == newer
+  })
+}
+
 test "files that are mixed up are refused" with scenarios {
   with_houses(() => {
     expect run_command(build_both).exit_code == 0
