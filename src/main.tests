@@ -111,6 +111,41 @@ test "each output replaces an empty file, but no other kind of file" with scenar
   })
 }
 
+// `work` is what the output is a version of. A lifted house is as old as its town, so it can't be
+// taken for a newer version of anything.
+table Writer  | command: Str          | work: Str | is_new: Bool {
+  make_first  | "make aino.txt"       | "Aino"    | true
+  make_second | "make second.txt"     | "Aino"    | true
+  make_other  | "make vaino.txt"      | "Väinö"   | true
+  lift_first  | "lift our.town Aino"  | "Aino"    | false
+  lift_other  | "lift our.town Väinö" | "Väinö"   | false
+  build_first | "build aino.house"    | "town"    | true
+  build_other | "build vaino.house"   | "town"    | true
+  draw_house  | "draw aino.house"     | "picture" | true
+  draw_town   | "draw our.town"       | "picture" | true
+}
+
+test "one command's output is only lost to a new version of the same work" with scenarios {
+  later = each(Writer.all)
+  with_houses(() => {
+    write_file("second.txt", aino + "\nmirror x")
+    expect run_command(build_both).exit_code == 0
+    expect run_command("{later.command} -o fresh").exit_code == 0
+    fresh = read_file_bytes("fresh")
+    for earlier in Writer.all {
+      out = earlier.name
+      expect run_command("{earlier.command} -o {out}").exit_code == 0
+      before = read_file_bytes(out)
+      outcome = run_command("{later.command} -o {out}")
+      if before == fresh or (later.is_new and later.work == earlier.work) {
+        expect outcome.exit_code == 0 and read_file_bytes(out) == fresh
+      } else {
+        expect outcome == kept(out) and read_file_bytes(out) == before
+      }
+    }
+  })
+}
+
 test "of two children who save to one file at once, one is refused" with scenarios {
   with_drawings(() => check_concurrent("make aino.txt -o my.house", "make vaino.txt -o my.house"))
 }
