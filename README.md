@@ -12,7 +12,7 @@ Build it with `stet build`, which writes tmp/main. Then, from this folder:
     ./town lift our.town Väinö -o lifted
     cmp lifted vaino.house             # the very same file
 
-An output only replaces an older version of itself: the same child's house, a town or a picture. The exit code is 1 if something was refused, and 2 for a wrong command line or a file that can't be read or written. Houses and towns are binary files, whose layout is in src/model_file.stet.
+`make` only replaces a house with the same name, `build` a town and `draw` a picture. `lift` never replaces a house that differs, since it may be newer. The exit code is 1 if something was refused, and 2 for a wrong command line or a file that can't be read or written. Houses and towns are binary files, whose layout is in src/model_file.stet.
 
 ## Drawing a house
 

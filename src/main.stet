@@ -42,7 +42,7 @@ Output is cli.Cli { out as "-o --out FILE" }
 fn make(file: cli.File, out: cli.File) -> Text {
   text = storage.read_text(file)
   house = drawing.parse(text) catch e { fail problem_in(file, "{e}") }
-  storage.save(out, :house(house))
+  storage.save(out, :house(house), :just_made)
   report.house_summary(house)
 }
 
@@ -56,14 +56,14 @@ fn build(files: [cli.File], options: BuildOptions) -> Text {
   }
 
   town = Town.build(entries, options.colors) catch e { fail refused("{e}") }
-  storage.save(options.out, :town(town))
+  storage.save(options.out, :town(town), :just_made)
   report.town_summary(town)
 }
 
 fn lift(file: cli.File, name: Str, out: cli.File) -> Text {
   town = storage.load_town(file)
   house = town.lift(name) else fail problem_in(file, "none of its houses is named {name}")
-  storage.save(out, :house(house))
+  storage.save(out, :house(house), :lifted)
   report.house_summary(house)
 }
 

@@ -38,13 +38,19 @@ pub fn load_town(file: cli.File) -> Town {
   town
 }
 
-pub fn save(file: cli.File, model: Model) {
+// A lifted house is as old as its town, and its child may have worked on it since.
+pub type Origin = just_made | lifted
+
+pub fn save(file: cli.File, model: Model, origin: Origin) {
   // Whatever a command saves can be read again, as `model_file.decode` claims.
   proved require model.is_valid()
 
   save_over(file, model_file.encode(model), old_contents => {
     old_model = model_file.decode(old_contents) catch _ { return false }
-    is_version_of(old_model, model)
+    match origin {
+      :just_made => is_version_of(old_model, model)
+      :lifted => old_model == model
+    }
   })
 }
 
