@@ -66,6 +66,11 @@ test "a no-break space is a space" {
   expect parse("house Aino\ncolor R red\n|\u{a0}R") == parse("house Aino\ncolor R red\n| R")
 }
 
+test "a comment doesn't hide the row after a soft line break" {
+  house = parse("house Aino\ncolor R red\n| R\n# The porch\u{2028}| R")
+  expect house.parts[0].blocks == [block(0, 0, 0, 0), block(0, 1, 0, 0)]
+}
+
 fn mistake_in(text: Str) -> Text {
   _ = parse(text) catch e { return "{e}" }
   "no mistake"

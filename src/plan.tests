@@ -15,6 +15,10 @@ test "a plan may place a house, only turn it, or leave it out" {
   ]
 }
 
+test "a comment doesn't hide the rest of a plan whose lines end with CR" {
+  expect apply("# Our town\rhouse Aino\rat 5 5 0\r", houses())[0].placement.corner == Point(5, 5, 0)
+}
+
 fn mistake_in(text: Str) -> Text {
   _ = apply(text, houses()) catch e { return "{e}" }
   "no mistake"
