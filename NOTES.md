@@ -19,7 +19,7 @@
 ## Other rules
 - A house has at least one cube. A part may have none.
 - Coordinates in drawings and plans, each part's total move and each house's corner have to fit in 32 bits. Parts may nest to any depth.
-- Drawings and plans are UTF-8. A byte-order mark, CR LF and no-break spaces are accepted.
+- Drawings and plans are UTF-8. A byte-order mark and no-break spaces are accepted. A line ends at LF, CR LF, CR or any other line break in Unicode.
 - Names match whatever their case, but Väinö isn't Vaino.
 - A plan that names a house twice, or one that wasn't given, is refused.
 - Houses with no `at` go in the order of the command line, with two empty cells between them.

@@ -20,7 +20,7 @@ pub fn split(text: Str) -> List<Line> {
   // Some editors begin with a byte-order mark, and some keyboards type ä as two characters.
   normal = unicode.nfc(text.trim_prefix("\u{feff}"))
   var lines = List<Line>()
-  for index, line in normal.lines() {
+  for index, line in normal.lines().flat_map(line => unicode.split_where(line, is_line_break)) {
     // A Finnish keyboard types a no-break space if AltGr is still down after the |.
     words: List<Text> = unicode.words(line).map(word => copy word)
     if words.first() is some(keyword) and not keyword.starts_with("#") {
@@ -29,6 +29,11 @@ pub fn split(text: Str) -> List<Line> {
   }
 
   lines
+}
+
+// An editor may show these as a new line too, so a comment mustn't run on past one.
+fn is_line_break(c: Char) -> Bool {
+  c is '\r' | '\u{b}' | '\u{c}' | '\u{85}' | '\u{2028}' | '\u{2029}'
 }
 
 pub fn Line.mistake(self, message: Str) -> Mistake { Mistake { line_number: @number, message } }
