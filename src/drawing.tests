@@ -57,6 +57,11 @@ test "every angle turns the way that it says" {
   expect house.parts[0].orientation == expected
 }
 
+test "a color may have spaces, as it does in CSS" {
+  house = parse("house Aino\ncolor R rgb(255, 0, 0)\ncolor w hsl(240 100% 50%) glass\n| Rw")
+  expect house.palette == [solid(255, 0, 0), glass(0, 0, 255)]
+}
+
 test "ä is one cube, however the editor saved it" {
   house = parse("\u{feff}house Väinö\r\ncolor ä red\r\n| a\u{308}ä\r\n")
   expect house.parts[0].blocks == [block(0, 0, 0, 0), block(1, 0, 0, 0)]
