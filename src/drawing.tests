@@ -62,6 +62,24 @@ test "a color may have spaces, as it does in CSS" {
   expect house.palette == [solid(255, 0, 0), glass(0, 0, 255)]
 }
 
+type Gap = Int where 0 <= it <= 2
+
+test "a color is read the same in any notation" (color: Color, gap: Gap) {
+  Color { red, green, blue, material } = color
+  s = " ".repeat(gap)
+  notations: List<Text> = [
+    color.hex(),
+    "rgb({s}{red},{s}{green},{s}{blue}{s})",
+    "rgb({s}{red} {s}{green} {s}{blue}{s})",
+    "RGBA({red}{s},{green}{s},{blue}{s},{s}1)",
+    "rgb({red} {green} {blue}{s}/{s}100%)",
+  ]
+  for shade in notations {
+    expect parse("house Aino\ncolor R {shade} {material.name}\n| R").palette == [color]
+    expect parse("house Aino\ncolor R {shade}\n| R").palette == [solid(red, green, blue)]
+  }
+}
+
 test "ä is one cube, however the editor saved it" {
   house = parse("\u{feff}house Väinö\r\ncolor ä red\r\n| a\u{308}ä\r\n")
   expect house.parts[0].blocks == [block(0, 0, 0, 0), block(1, 0, 0, 0)]
