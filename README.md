@@ -38,7 +38,7 @@ x runs east, y south and z up. Rows go from north to south, and the layers stand
 | Line | Meaning |
 |-|-|
 | `house NAME` | Whose house it is. Each house in a town needs its own name. |
-| `color LETTER COLOR` | One of up to 256 colors, written as in CSS. Add `glass` to see through it. |
+| `color LETTER COLOR` | One of up to 256 colors, written as in CSS: `red`, `#ff0000` or `rgb(255, 0, 0)`. Add `glass` to see through it. |
 | `\| …` | A row of cubes. A dot is an empty cell. |
 | `cube LETTER at X Y Z` | A single cube. |
 | `part NAME` … `end` | A part, which may have parts inside it. They go wherever it goes. |

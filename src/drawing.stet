@@ -69,10 +69,15 @@ fn Reader.end_part(edit self, line: Line) {
 }
 
 fn Reader.add_color(edit self, line: Line) {
-  (letter, shade, material) = match line.words {
-    [letter, shade] | [letter, shade, "solid"] => (letter, shade, Material.solid)
-    [letter, shade, "glass"] => (letter, shade, Material.glass)
-    else => fail line.mistake("expected a letter and a color, as in: color w #aaddff glass")
+  [letter, _, ..] =
+    line.words else fail line.mistake("expected a letter and a color, as in: color w #aaddff glass")
+
+  // A color such as rgb(255, 0, 0) has several words.
+  rest = line.words[1..].join(" ")
+  (shade, material) = match rest.cut_last(' ') {
+    (before, some("glass")) => (before, Material.glass)
+    (before, some("solid")) => (before, Material.solid)
+    else => (rest[..], Material.solid)
   }
 
   if letter.char_count() != 1 or letter == "." {

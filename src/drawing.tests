@@ -113,6 +113,8 @@ test "a mistake is explained, with its line" {
     ("color R blue", "line 3: the letter R already has a color"),
     ("color . blue", "line 3: a color's letter has to be one character, and not a dot"),
     ("color B sininen", "line 3: sininen isn't a color like red or #ff0000"),
+    ("color B blue lasi", "line 3: blue lasi isn't a color like red or #ff0000"),
+    ("color B glass", "line 3: glass isn't a color like red or #ff0000"),
     ("color B #0000ff80", "line 3: to see through a color, write glass after it"),
     ("turn z 45", "line 3: cubes only turn in steps of 90 degrees"),
     ("turn z", "line 3: expected an axis and an angle, as in: turn z 90"),
