@@ -67,6 +67,14 @@ test "make saves a house, or says why not" with scenarios {
   })
 }
 
+test "a drawing can't send codes to the terminal" with scenarios {
+  with_drawings(() => {
+    write_file("eino.txt", "house Eino\ncolor R \u{1b}[8mred")
+    expect run_command("make eino.txt -o eino.house")
+      == refusal("eino.txt: line 2: \u{fffd}[8mred isn't a color like red or #ff0000")
+  })
+}
+
 test "a house only replaces the same child's house" with scenarios {
   with_drawings(() => {
     expect run_command("make aino.txt -o aino.house").exit_code == 0
