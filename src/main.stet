@@ -1,6 +1,7 @@
 // The command line. Each command returns the text to print.
 import cli
 import io
+import printf
 import ./color { max_colors }
 import ./drawing
 import ./failure { refused }
@@ -97,7 +98,10 @@ fn run(command: Command) -> Text {
 fn main() -> u8 {
   command = cli.read<Command>("town") catch e { return cli.report(e) }
   output = run(command) catch failure {
-    for line in failure.message.lines() { io.print_error("town: {line}") }
+    for line in failure.message.lines() {
+      io.print_error("town: {printf.replace_control_chars(line)}")
+    }
+
     return failure.kind.exit_code
   }
 
