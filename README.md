@@ -73,6 +73,7 @@ A town has up to 256 colors, or as few as 2 with `--colors`. If the cubes have m
 **Colors**
 - A town has no more colors than were allowed. Each is a color that some child gave a cube.
 - Glass stays glass, and solid stays solid. No color changes if they all fit.
+- If they don't fit, the palette is filled with different colors, and each cube gets the closest of them.
 
 **Files**
 - Each house lifts out of its town unchanged.
@@ -85,7 +86,7 @@ A town has up to 256 colors, or as few as 2 with `--colors`. If the cubes have m
 **Only tested**
 - Reading drawings and plans, including which way each `turn` and `mirror` goes. Generated houses with nested parts go through `make`, `build`, `lift` and `draw`, and are compared with a slow model that turns each cube by hand.
 - The picture. Generated scenes are compared with what lines of sight would meet. No test opens it in a browser.
-- Which colors are merged, against a slow model.
+- Which colors are kept, and the measure of how close two colors are, against a slow model.
 - The order of the houses on the streets, and which names count as the same.
 - Getting the bytes to the disk and back: which files may be replaced, saving through crashes or beside another run, refusing damaged files, and reading the first version's files.
 - The reports and messages, including who is named in a collision.

@@ -26,11 +26,23 @@ pub spec fn without_repeats(colors: [Color]) -> [Color] {
   if earlier.has(last) { earlier } else { earlier + [last] }
 }
 
+// Whether none of `colors` that has the same material is nearer to `color` than `chosen` is.
+pub spec fn is_closest(chosen: Color, color: Color, colors: [Color]) -> Bool {
+  every other in colors {
+    if other.material == color.material { difference(color, chosen) <= difference(color, other) }
+  }
+}
+
 // `wanted` has the color of each cube.
 pub fn Palette.fitting(wanted: [Color], limit: ColorLimit) -> Palette {
   // It fits, and no more colors are merged than have to be.
   claim result.colors.size == min(without_repeats(wanted).size, limit)
+  claim result.colors.all_distinct(color => color)
   claim every color in wanted { result.slots.has(color) }
+
+  // Each cube gets the closest color that's left, so a color that was kept doesn't change.
+  claim every color, slot in result.slots { is_closest(result.colors[slot], color, result.colors) }
+  claim every color in result.colors { result.get(color) == color }
 
   // No color is made up.
   claim every color in result.colors { wanted.has(color) }
@@ -72,6 +84,7 @@ fn count_cubes(wanted: [Color]) -> Map<Color, Int> {
 fn closest(colors: [Color], color: Color) -> Size? {
   claim (result is none) == colors.all(other => other.material != color.material)
   claim if result is some(at) { at < colors.size and colors[at].material == color.material }
+  claim if result is some(at) { is_closest(colors[at], color, colors) }
   claim if colors.has(color) { result is some(at) and colors[at] == color }
 
   alike = colors.filter(other => other.material == color.material)

@@ -7,7 +7,7 @@ import ./cubes { Cube, are_apart, describe, find_collisions }
 import ./house { House }
 import ./motion { Motion, Orientation, upright }
 import ./names { Name }
-import ./palette { ColorLimit, Palette, without_repeats }
+import ./palette { ColorLimit, Palette, is_closest, without_repeats }
 import ./shapes {
   Spot, are_congruent, corner_of, has_no_overlap, is_box_around, length, put_down, share_a_spot,
   spot_of,
@@ -104,6 +104,16 @@ pub fn Town.build(entries: [Entry], limit: ColorLimit) -> Town {
   // Glass stays glass, and solid stays solid.
   claim if succeeds {
     every i, cube in result.cubes() { cube.color.material == chosen[i].material }
+  }
+
+  // No more colors are merged than have to be, and each cube gets the closest one that's left.
+  claim if succeeds {
+    result.palette.colors.size == min(without_repeats(chosen).size, limit)
+      and result.palette.colors.all_distinct(color => color)
+  }
+
+  claim if succeeds {
+    every i, cube in result.cubes() { is_closest(cube.color, chosen[i], result.palette.colors) }
   }
 
   // No color changes if they all fit.
