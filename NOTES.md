@@ -4,6 +4,9 @@
 - **What should a collision do?** Today the town is refused, and every collision is listed. Nothing is nudged aside, since a child may have chosen that very spot. Houses that have no chosen spot are placed where they can't collide.
 - **Which colors does a lifted house have?** Today it has the child's own, even if the town merged them.
 - **May two parts of one house share a cell?** Today they may not, since a turned part could then hide a cube.
+- **May a new town replace one that has other houses?** Today it may, so `build` with a house left out loses that house if the old town had its only copy. It could be refused until the old town is removed.
+- **How are two children with one name told apart?** Today they aren't. If both save to one file, the second house replaces the first, as a new version would. `make` could refuse to replace any house, but then each edit would need the old file removed.
+- **Should a part turn within the grid that was drawn?** Today it turns within the box around its cubes, so `| R...` is unchanged by `mirror x`. A child may expect `| ...R`, for which house files would have to keep the grid.
 
 ## Rules that must always hold
 1. Turning or mirroring never loses a cube, even in a model with an even width.
@@ -20,8 +23,9 @@
 - A house has at least one cube. A part may have none.
 - Coordinates in drawings and plans, each part's total move and each house's corner have to fit in 32 bits. Parts may nest to any depth.
 - Drawings and plans are UTF-8. A byte-order mark and no-break spaces are accepted. A line ends at LF, CR LF, CR or any other line break in Unicode.
-- Names match whatever their case, but Väinö isn't Vaino.
+- Names match whatever their case, but Väinö isn't Vaino. The Turkish İ and ı don't match i and I.
 - A plan that names a house twice, or one that wasn't given, is refused.
 - Houses with no `at` go in the order of the command line, with two empty cells between them.
 - The difference between two colors is 2r² + 4g² + 3b², of the differences in red, green and blue. Ties go by the colors' values, so the order of the houses never changes what a color becomes.
+- In a picture, glass cubes that touch make one pane, with the color of the nearest.
 - An empty file may be replaced by any output. A damaged house or town isn't replaced.

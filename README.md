@@ -46,7 +46,7 @@ x runs east, y south and z up. Rows go from north to south, and the layers stand
 | `mirror AXIS` | Swaps east with west (x), south with north (y) or up with down (z). |
 | `move X Y Z` | Moves the part within its parent. |
 
-Turns and mirrors happen in the order that they're written, and on the spot: the box around the part keeps its bottom north-west corner. Two parts can't share a cell.
+Turns and mirrors happen in the order that they're written, and on the spot: the box around the part's cubes keeps its bottom north-west corner. Dots at its edges aren't in that box. Two parts can't share a cell.
 
 ## Planning a town
 
@@ -61,7 +61,7 @@ A town has up to 256 colors, or as few as 2 with `--colors`. If the cubes have m
 
 ## What's proved
 **Where the cubes go**
-- A turn, mirror or move never puts two cubes in one cell or bends a shape, whatever its width.
+- Turning, mirroring or moving a shape never bends it or puts two of its cubes in one cell, whatever its width.
 - Each block of a house ends up where its part, and then each part around that, carries it. Parts turn on the spot, at any depth.
 - A house in a town has the shape that its child built, turned as planned, with its corner at its `at`. Without an `at` it stands on the ground, with at least two empty cells between it and every other house.
 - A town that's built has one cube for each cube of each house.
@@ -84,6 +84,7 @@ A town has up to 256 colors, or as few as 2 with `--colors`. If the cubes have m
 **Checked on every run:** that no cube overwrites another and that the houses' names differ, whenever a house or a town is made or read, and that a town from a file has a color for each cube. These checks are proved to refuse just what breaks those rules.
 
 **Only tested**
+- That each command passes on what it was given, such as `--colors`, and saves the answer that it got.
 - Reading drawings and plans, including which way each `turn` and `mirror` goes. Generated houses with nested parts go through `make`, `build`, `lift` and `draw`, and are compared with a slow model that turns each cube by hand.
 - The picture. Generated scenes are compared with what lines of sight would meet. No test opens it in a browser.
 - Which colors are kept, and the measure of how close two colors are, against a slow model.
