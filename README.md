@@ -73,7 +73,7 @@ A town has up to 256 colors, or as few as 2 with `--colors`. If the cubes have m
 **Colors**
 - A town has no more colors than were allowed. Each is a color that some child gave a cube.
 - Glass stays glass, and solid stays solid. No color changes if they all fit.
-- If they don't fit, the palette is filled with different colors, and each cube gets the closest of them.
+- If they don't fit, the palette is filled with different colors, and each cube gets the closest of them, glass for glass and solid for solid.
 
 **Files**
 - Each house lifts out of its town unchanged.
