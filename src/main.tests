@@ -53,6 +53,13 @@ fn kept(file: Str) -> CommandResult {
   refusal("{file}: it holds something else, so remove it or choose another name")
 }
 
+fn would_lose(file: Str, builders: [Str]) -> CommandResult {
+  lines = builders.map(
+    name => "town: {file}: {name} would be lost, so give that house too or choose another file\n"
+  )
+  CommandResult { exit_code: 1, stderr: lines.join("") }
+}
+
 test "make saves a house, or says why not" with scenarios {
   with_drawings(() => {
     expect run_command("make aino.txt -o aino.house")
@@ -275,6 +282,57 @@ test "files that are mixed up are refused" with scenarios {
       == refusal("aino.house: it's a house, and not a town")
     expect run_command("build aino.txt -o x")
       == refusal("aino.txt: it isn't a house file or a town file")
+  })
+}
+
+test "a newcomer's house doesn't replace everybody else's" with scenarios {
+  scenarios.run(main, autostart: false, () => {
+    for name in ["Aino", "Eino", "Helmi", "Väinö", "Onni"] {
+      write_file("drawing.txt", "house {name}\ncolor R red\n| R")
+      expect run_command("make drawing.txt -o {name}.house").exit_code == 0
+    }
+
+    everybody = "Aino.house Eino.house Helmi.house Väinö.house"
+    expect run_command("build {everybody} -o our.town").exit_code == 0
+    saved = read_file_bytes("our.town")
+    expect run_command("build Onni.house -o our.town")
+      == would_lose("our.town", ["Aino", "Eino", "Helmi", "Väinö"])
+    expect read_file_bytes("our.town") == saved
+    expect run_command("lift our.town Aino -o lifted").exit_code == 0
+    expect read_file_bytes("lifted") == read_file_bytes("Aino.house")
+  })
+}
+
+test "a town is built again from changed houses, but not with one left out" with scenarios {
+  scenarios.run(main, autostart: false, () => {
+    write_file("aino.txt", "house Aino\ncolor R red\n| RR\n")
+    write_file("vaino.txt", "house Väinö\ncolor B blue\n| B\n| B\n")
+    write_file("bigger.txt", "house VÄINÖ\ncolor B blue\ncolor w white glass\n| BBB www\n")
+    expect run_command("make aino.txt -o aino.house")
+      == CommandResult { stdout: "Aino: 2 cubes, 1 part, 1 color, 2 x 1 x 1\n" }
+    expect run_command("make vaino.txt -o vaino.house")
+      == CommandResult { stdout: "Väinö: 2 cubes, 1 part, 1 color, 1 x 2 x 1\n" }
+    summary = """
+      Aino: 2 cubes, 2 x 1 x 1, at 0 0 0
+      Väinö: 2 cubes, 1 x 2 x 1, at 4 0 0
+      2 colors, none changed\n
+      """
+    expect run_command(build_both) == CommandResult { stdout: summary }
+    expect run_command("build aino.house -o our.town") == would_lose("our.town", ["Väinö"])
+    expect run_command("show our.town") == CommandResult { stdout: summary }
+
+    expect run_command("make bigger.txt -o vaino.house")
+      == CommandResult { stdout: "VÄINÖ: 6 cubes, 1 part, 2 colors, 3 x 1 x 2\n" }
+    expect run_command("build vaino.house aino.house -o our.town") == CommandResult {
+      stdout: """
+        VÄINÖ: 6 cubes, 3 x 1 x 2, at 0 0 0
+        Aino: 2 cubes, 2 x 1 x 1, at 5 0 0
+        3 colors, none changed\n
+        """,
+    }
+
+    expect run_command("build aino.house -o small.town")
+      == CommandResult { stdout: "Aino: 2 cubes, 2 x 1 x 1, at 0 0 0\n1 color, none changed\n" }
   })
 }
 
