@@ -336,6 +336,80 @@ test "a town is built again from changed houses, but not with one left out" with
   })
 }
 
+table Pupil | spellings: [Str; 2] {
+  aino      | ["Aino", "AINO"]
+  aino_k    | ["Aino K.", "aino k."]
+  vaino     | ["Vaino", "vaino"]
+  umlauts   | ["Väinö", "VÄINÖ"]
+}
+
+// The house that a child brings to one build, and where the plan puts it.
+data Visit { pupil: Pupil, spelling: Spelling, shade: u8, corner: SmallPoint? }
+type Spelling = Int where 0 <= it <= 1
+type Visits = List<Visit> where 1 <= it.size <= 4
+data Meeting { visits: Visits, has_few_colors: Bool }
+type Term = List<Meeting> where it.size <= 5
+
+fn Visit.name(self) -> Str { @pupil.spellings[@spelling] }
+
+// Makes the meeting's houses and its plan, and returns a build that only lacks its output.
+fn prepare(meeting: Meeting) -> Text {
+  var command = "build --plan plan.txt", text = ""
+  for number, visit in meeting.visits {
+    write_file("drawing.txt", "house {visit.name()}\ncolor R #{Int(visit.shade).hex(6)}\n| RR")
+    write_file("{number}.house", "")
+    expect run_command("make drawing.txt -o {number}.house").exit_code == 0
+    command.add(" {number}.house")
+    if visit.corner is some(corner) { text.add("house {visit.name()}\nat {corner.point()}\n") }
+  }
+
+  write_file("plan.txt", text)
+  if meeting.has_few_colors { "{command} --colors 2" } else { command }
+}
+
+test "a build does as it would to a new file, unless a house would be lost" (term: Term)
+    with scenarios {
+  scenarios.run(main, autostart: false, () => {
+    var residents = List<Visit>()
+    for week, meeting in term {
+      command = prepare(meeting)
+      before = read_file_bytes("our.town")
+      fresh = run_command("{command} -o {week}.town")
+      outcome = run_command("{command} -o our.town")
+      absent =
+        residents.filter(resident => not meeting.visits.any(visit => visit.pupil == resident.pupil))
+
+      for resident in residents {
+        write_file("lifted", "")
+        expect run_command("lift our.town '{resident.name()}' -o lifted").exit_code == 0
+      }
+
+      if fresh.exit_code != 0 {
+        expect outcome == fresh and read_file_bytes("our.town") == before
+      } else if absent.is_empty() {
+        expect outcome == fresh and read_file_bytes("our.town") == read_file_bytes("{week}.town")
+        residents = copy meeting.visits
+      } else {
+        expect outcome == would_lose("our.town", absent.map(resident => resident.name()))
+        expect read_file_bytes("our.town") == before
+      }
+    }
+  })
+}
+
+test "of two builds at once that each bring a newcomer, one waits for the other" with scenarios {
+  has_old_town = each(false, true)
+  with_houses(() => {
+    write_file("onni.txt", "house Onni\ncolor R red\n| R")
+    expect run_command("make onni.txt -o onni.house").exit_code == 0
+    if has_old_town {
+      expect run_command("build aino.house -o our.town").exit_code == 0
+    }
+
+    check_concurrent(build_both, "build aino.house onni.house -o our.town")
+  })
+}
+
 test "whatever fails, the town is the old one or the new one" with scenarios {
   with_houses(() => {
     expect run_command("build aino.house -o our.town").exit_code == 0

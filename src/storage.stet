@@ -46,16 +46,50 @@ pub fn save(file: cli.File, model: Model, origin: Origin) {
   proved require model.is_valid()
 
   save_over(file, model_file.encode(model), old_contents => {
-    old_model = model_file.decode(old_contents) catch _ { return false }
-    match origin {
-      :just_made => is_version_of(old_model, model)
-      :lifted => old_model == model
-    }
+    check_replacement(old_contents, model, origin)
   })
 }
 
 pub fn save_picture(file: cli.File, svg: Str) {
-  save_over(file, svg, old_contents => old_contents.starts_with(picture.signature))
+  save_over(file, svg, old_contents => {
+    if not old_contents.starts_with(picture.signature) { fail Objection.something_else }
+  })
+}
+
+// Why a file mustn't be replaced.
+type Objection = something_else
+
+Objection is Shown {
+  fn text(self) -> Text {
+    match self {
+      :something_else => "it holds something else, so remove it or choose another name"
+    }
+  }
+}
+
+fn check_replacement(old_contents: [u8], model: Model, origin: Origin) {
+  // Whoever could lift a house out of the old file can lift one out of the new file.
+  claim if succeeds and model_file.decode(old_contents) returns :town(old_town) {
+    model is :town(town) and every name: Text {
+      if old_town.lift(name) is not none { town.lift(name) is not none }
+    }
+  }
+
+  // A new town that has a house for everybody in the old one is never refused.
+  claim if origin is :just_made
+      and model is :town(town)
+      and model_file.decode(old_contents) returns :town(old_town)
+      and old_town.lots.all(lot => town.lift(lot.house.builder) is not none) {
+    succeeds
+  }
+
+  old_model = model_file.decode(old_contents) catch _ { fail Objection.something_else }
+  is_same_work = match origin {
+    :just_made => is_version_of(old_model, model)
+    :lifted => old_model == model
+  }
+
+  if not is_same_work { fail Objection.something_else }
 }
 
 fn is_version_of(old_model: Model, model: Model) -> Bool {
@@ -67,13 +101,11 @@ fn is_version_of(old_model: Model, model: Model) -> Bool {
 }
 
 // A slip in the output's name mustn't cost a child their work, so a file is only replaced by a new
-// version of what it holds.
-fn save_over(file: cli.File, contents: [u8], may_replace: readonly fn([u8]) -> Bool) {
+// version of what it holds. Other runs wait from before the check until after the save.
+fn save_over(file: cli.File, contents: [u8], check: readonly fn([u8]) fails Objection) {
   io.update(file.path(), existing => {
-    if existing is some(old_contents)
-        and not old_contents.is_empty()
-        and not may_replace(old_contents) {
-      fail problem_in(file, "it holds something else, so remove it or choose another name")
+    if existing is some(old_contents) and not old_contents.is_empty() {
+      check(old_contents) catch objection { fail problem_in(file, "{objection}") }
     }
 
     copy contents

@@ -16,3 +16,21 @@ grep -qx '439 cubes drawn' out
 
 "$PROGRAM" lift our.town Väinö -o lifted
 cmp lifted vaino.house
+
+# Eight builds at once each bring a newcomer. The first to save wins, and the rest would lose that
+# newcomer's house.
+for n in $(seq 8); do
+  printf 'house Newcomer %s\ncolor R red\n| R\n' "$n" > drawing.txt
+  "$PROGRAM" make drawing.txt -o "$n.new" > out
+done
+
+for n in $(seq 8); do
+  "$PROGRAM" build *.house "$n.new" -o our.town > out 2>> refusals && echo "$n" >> winners &
+done
+wait
+
+test "$(wc -l < winners)" -eq 1
+winner=$(cat winners)
+test "$(grep -c "^town: our.town: Newcomer $winner would be lost" refusals)" -eq 7
+"$PROGRAM" lift our.town "Newcomer $winner" -o winner
+cmp winner "$winner.new"
