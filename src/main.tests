@@ -128,16 +128,25 @@ test "each output replaces an empty file, but no other kind of file" with scenar
 
 // `work` is what the output is a version of. A lifted house is as old as its town, so it can't be
 // taken for a newer version of anything.
-table Writer  | command: Str          | work: Str | is_new: Bool {
-  make_first  | "make aino.txt"       | "Aino"    | true
-  make_second | "make second.txt"     | "Aino"    | true
-  make_other  | "make vaino.txt"      | "Väinö"   | true
-  lift_first  | "lift our.town Aino"  | "Aino"    | false
-  lift_other  | "lift our.town Väinö" | "Väinö"   | false
-  build_first | "build aino.house"    | "town"    | true
-  build_other | "build vaino.house"   | "town"    | true
-  draw_house  | "draw aino.house"     | "picture" | true
-  draw_town   | "draw our.town"       | "picture" | true
+table Writer  | command: Str                   | work: Str | is_new: Bool {
+  make_first  | "make aino.txt"                | "Aino"    | true
+  make_second | "make second.txt"              | "Aino"    | true
+  make_other  | "make vaino.txt"               | "Väinö"   | true
+  lift_first  | "lift our.town Aino"           | "Aino"    | false
+  lift_other  | "lift our.town Väinö"          | "Väinö"   | false
+  build_first | "build aino.house"             | "town"    | true
+  build_other | "build vaino.house"            | "town"    | true
+  build_pair  | "build vaino.house aino.house" | "town"    | true
+  draw_house  | "draw aino.house"              | "picture" | true
+  draw_town   | "draw our.town"                | "picture" | true
+}
+
+// Who has a house in the town that the command builds.
+table residents(writer: Writer) -> List<Str> {
+  :build_first => ["Aino"]
+  :build_other => ["Väinö"]
+  :build_pair  => ["Väinö", "Aino"]
+  else         => []
 }
 
 test "one command's output is only lost to a new version of the same work" with scenarios {
@@ -152,7 +161,10 @@ test "one command's output is only lost to a new version of the same work" with 
       expect run_command("{earlier.command} -o {out}").exit_code == 0
       before = read_file_bytes(out)
       outcome = run_command("{later.command} -o {out}")
-      if before == fresh or (later.is_new and later.work == earlier.work) {
+      lost = residents(earlier).filter(name => not residents(later).has(name))
+      if later.work == "town" and not lost.is_empty() {
+        expect outcome == would_lose(out, lost) and read_file_bytes(out) == before
+      } else if before == fresh or (later.is_new and later.work == earlier.work) {
         expect outcome.exit_code == 0 and read_file_bytes(out) == fresh
       } else {
         expect outcome == kept(out) and read_file_bytes(out) == before

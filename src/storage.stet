@@ -4,7 +4,7 @@ import io
 import ./failure { Failure, refused }
 import ./house { House }
 import ./model_file { Model }
-import ./names
+import ./names { Name }
 import ./picture
 import ./town { Town }
 
@@ -57,12 +57,15 @@ pub fn save_picture(file: cli.File, svg: Str) {
 }
 
 // Why a file mustn't be replaced.
-type Objection = something_else
+type Objection = something_else | lost_houses(builders: List<Name>)
 
 Objection is Shown {
   fn text(self) -> Text {
     match self {
       :something_else => "it holds something else, so remove it or choose another name"
+      :lost_houses(builders) => builders
+        .map(name => "{name} would be lost, so give that house too or choose another file")
+        .join("\n")
     }
   }
 }
@@ -84,19 +87,23 @@ fn check_replacement(old_contents: [u8], model: Model, origin: Origin) {
   }
 
   old_model = model_file.decode(old_contents) catch _ { fail Objection.something_else }
-  is_same_work = match origin {
-    :just_made => is_version_of(old_model, model)
-    :lifted => old_model == model
+  match origin {
+    :just_made => check_new_version(old_model, model)
+    :lifted => if old_model != model { fail Objection.something_else }
   }
-
-  if not is_same_work { fail Objection.something_else }
 }
 
-fn is_version_of(old_model: Model, model: Model) -> Bool {
+fn check_new_version(old_model: Model, model: Model) {
   match model {
-    :house(house) =>
-      old_model is :house(other) and names.key(other.builder) == names.key(house.builder)
-    :town(_) => old_model is :town(_)
+    :house(house) => {
+      :house(old_house) = old_model else fail Objection.something_else
+      if names.key(old_house.builder) != names.key(house.builder) { fail Objection.something_else }
+    }
+    :town(town) => {
+      :town(old_town) = old_model else fail Objection.something_else
+      lost = old_town.builders_missing_from(town)
+      if not lost.is_empty() { fail Objection.lost_houses(lost) }
+    }
   }
 }
 

@@ -183,6 +183,14 @@ pub fn Town.lift(self, builder: Str) -> House? {
   @lots.first_where(lot => lot.key() == key)?.house
 }
 
+// The children who have a house in this town and none in the other, in this town's order.
+pub fn Town.builders_missing_from(self, other: Town) -> List<Name> {
+  claim result.is_empty() == @lots.all(lot => other.lots.any(kept => kept.key() == lot.key()))
+
+  keys = Set.of(other.lots.map(lot => lot.key()))
+  @lots.filter_map(lot => if keys.has(lot.key()) { none } else { lot.house.builder })
+}
+
 fn Lot.key(self) -> Text { names.key(@house.builder) }
 
 pub fn Lot.bounds(self) -> Bounds {
