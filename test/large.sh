@@ -28,6 +28,15 @@ done
 "$PROGRAM" build *.house -o our.town > out
 test "$(tail -n 1 out | tr -d ,)" = "$((count * 256)) colors merged into 256"
 
+cp our.town first.town
+status=0
+"$PROGRAM" build 1.house -o our.town > out 2> refusals || status=$?
+test "$status" -eq 1
+test "$(grep -c 'would be lost' refusals)" -eq $((count - 1))
+cmp our.town first.town
+"$PROGRAM" build *.house -o our.town > out
+cmp our.town first.town
+
 "$PROGRAM" show our.town > out
 test "$(grep -c -e 'solid became .* solid' -e 'glass became .* glass' out)" = $((count * 256 - 256))
 
