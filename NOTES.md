@@ -4,7 +4,6 @@
 - **What should a collision do?** Today the town is refused, and every collision is listed. Nothing is nudged aside, since a child may have chosen that very spot. Houses that have no chosen spot are placed where they can't collide.
 - **Which colors does a lifted house have?** Today it has the child's own, even if the town merged them.
 - **May two parts of one house share a cell?** Today they may not, since a turned part could then hide a cube.
-- **May a new town replace one that has other houses?** Today it may, so `build` with a house left out loses that house if the old town had its only copy. It could be refused until the old town is removed.
 - **How are two children with one name told apart?** Today they aren't. If both save to one file, the second house replaces the first, as a new version would. `make` could refuse to replace any house, but then each edit would need the old file removed.
 - **Should a part turn within the grid that was drawn?** Today it turns within the box around its cubes, so `| R...` is unchanged by `mirror x`. A child may expect `| ...R`, for which house files would have to keep the grid.
 
@@ -17,7 +16,9 @@
 6. Any child's house can be lifted out of the town just as it went in.
 7. A house or a town that was saved can be read again.
 8. A house in the town has the shape that its child built, and stands at its `at`.
-9. Given houses and a plan that can be read, a town is only refused for a repeated name, a real collision or a street past the edge of the grid. Houses with no `at` never collide.
+9. Given houses and a plan that can be read, a town is only refused for a repeated name, a real collision, a street past the edge of the grid, or because it would replace a town with a house whose name wasn't given. Houses with no `at` never collide.
+10. If a house could be lifted from a town file before a `build`, a house of that name can be lifted from it afterwards, whether the build succeeded or not.
+11. A build that gives a house for every name in the old town is never refused on account of that town, and saves just what it would save to a new file.
 
 ## Other rules
 - A house has at least one cube. A part may have none.
@@ -29,3 +30,5 @@
 - The difference between two colors is 2r² + 4g² + 3b², of the differences in red, green and blue. Ties go by the colors' values, so the order of the houses never changes what a color becomes.
 - In a picture, glass cubes that touch make one pane, with the color of the nearest.
 - An empty file may be replaced by any output. A damaged house or town isn't replaced.
+- The houses that a build would lose are listed in the old town's order and spelling. A build that's refused for another reason too, such as a collision, gives only that other message.
+- Of two builds that save to one file at once, the later to save is judged against the town that the earlier one saved.

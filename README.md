@@ -14,6 +14,8 @@ Build it with `stet build`, which writes tmp/main. Then, from this folder:
 
 `make` only replaces a house with the same name, `build` a town and `draw` a picture. `lift` never replaces a house that differs, since it may be newer. The exit code is 1 if something was refused, and 2 for a wrong command line or a file that can't be read or written. Houses and towns are binary files, whose layout is in src/model_file.stet.
 
+A town may have the only copy of a house, so `build` only replaces one if it's given a house for every name in it, whatever their case. Otherwise it says whose houses would be lost, and leaves the town as it was. The houses may have changed, and so may their order, the plan and `--colors`, and newcomers may join. To leave a house out on purpose, build to another file, or remove the old town first.
+
 ## Drawing a house
 
     # A line that begins with # is a comment.
@@ -78,6 +80,7 @@ A town has up to 256 colors, or as few as 2 with `--colors`. If the cubes have m
 **Files**
 - Each house lifts out of its town unchanged.
 - Whatever house or town a command saves, its bytes are accepted when they're read again, and give the same house or town.
+- The check that's made before a house or a town replaces a town only passes if every name that could be lifted from the old file can be lifted from the new one. It always passes a newly built town that has all the old one's names.
 
 **Where the proofs stop.** They start from the parts and placements that were read from a drawing or a plan, and end at a list of cubes or a file's bytes. They're about calls that finish, so that the program never crashes is only tested. src/shapes.stet, src/house_shape.stet and src/town_shape.stet say what they mean by a shape and its place.
 
@@ -89,5 +92,5 @@ A town has up to 256 colors, or as few as 2 with `--colors`. If the cubes have m
 - The picture. Generated scenes are compared with what lines of sight would meet. No test opens it in a browser.
 - Which colors are kept, and the measure of how close two colors are, against a slow model.
 - The order of the houses on the streets, and which names count as the same.
-- Getting the bytes to the disk and back: which files may be replaced, saving through crashes or beside another run, refusing damaged files, and reading the first version's files.
-- The reports and messages, including who is named in a collision.
+- Getting the bytes to the disk and back: that each save checks the file that it replaces, which other files may be replaced, saving through crashes or beside another run, refusing damaged files, and reading the first version's files.
+- The reports and messages, including who is named in a collision or as about to be lost.
