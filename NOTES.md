@@ -1,11 +1,7 @@
 # Notes
 
 ## Open questions about the spec
-- **What should a collision do?** Today the town is refused, and every collision is listed. Nothing is nudged aside, since a child may have chosen that very spot. Houses that have no chosen spot are placed where they can't collide.
-- **Which colors does a lifted house have?** Today it has the child's own, even if the town merged them.
-- **May two parts of one house share a cell?** Today they may not, since a turned part could then hide a cube.
-- **How are two children with one name told apart?** Today they aren't. If both save to one file, the second house replaces the first, as a new version would. `make` could refuse to replace any house, but then each edit would need the old file removed.
-- **Should a part turn within the grid that was drawn?** Today it turns within the box around its cubes, so `| R...` is unchanged by `mirror x`. A child may expect `| ...R`, for which house files would have to keep the grid.
+None.
 
 ## Rules that must always hold
 1. Turning or mirroring never loses a cube, even in a model with an even width.
@@ -13,12 +9,13 @@
 3. Glass and solid colors are never merged.
 4. No color changes if they all fit.
 5. The town's colors always fit its palette.
-6. Any child's house can be lifted out of the town just as it went in.
+6. Any child's house can be lifted out of the town just as it went in, with the child's own colors.
 7. A house or a town that was saved can be read again.
 8. A house in the town has the shape that its child built, and stands at its `at`.
 9. Given houses and a plan that can be read, a town is only refused for a repeated name, a real collision, a street past the edge of the grid, or because it would replace a town with a house whose name wasn't given. Houses with no `at` never collide.
 10. If a house could be lifted from a town file before a `build`, a house of that name can be lifted from it afterwards, whether the build succeeded or not.
 11. A build that gives a house for every name in the old town is never refused on account of that town, and saves just what it would save to a new file.
+12. Drawings that exist keep their shapes, so a part turns within the box around its cubes, and not within its drawn grid.
 
 ## Other rules
 - A house has at least one cube. A part may have none.
@@ -26,6 +23,7 @@
 - Drawings and plans are UTF-8. A byte-order mark and no-break spaces are accepted. A line ends at LF, CR LF, CR or any other line break in Unicode.
 - Names match whatever their case, but Väinö isn't Vaino. The Turkish İ and ı don't match i and I.
 - A plan that names a house twice, or one that wasn't given, is refused.
+- Nothing is nudged aside to avoid a collision, since a child may have chosen that very spot.
 - Houses with no `at` go in the order of the command line, with two empty cells between them.
 - The difference between two colors is 2r² + 4g² + 3b², of the differences in red, green and blue. Ties go by the colors' values, so the order of the houses never changes what a color becomes.
 - In a picture, glass cubes that touch make one pane, with the color of the nearest.

@@ -16,6 +16,8 @@ Build it with `stet build`, which writes tmp/main. Then, from this folder:
 
 A town may have the only copy of a house, so `build` only replaces one if it's given a house for every name in it, whatever their case. Otherwise it says whose houses would be lost, and leaves the town as it was. The houses may have changed, and so may their order, the plan and `--colors`, and newcomers may join. To leave a house out on purpose, build to another file, or remove the old town first.
 
+One name means one child. The program can't tell a namesake's house from a new version, so `make` and `build` take it for a new version, and replace the other child's house. Two children with one name should use different ones, such as "Aino K." and "Aino M.".
+
 ## Drawing a house
 
     # A line that begins with # is a comment.
