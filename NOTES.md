@@ -12,10 +12,13 @@ None.
 6. Any child's house can be lifted out of the town just as it went in, with the child's own colors.
 7. A house or a town that was saved can be read again.
 8. A house in the town has the shape that its child built, and stands at its `at`.
-9. Given houses and a plan that can be read, a town is only refused for a repeated name, a real collision, a street past the edge of the grid, or because it would replace a town with a house whose name wasn't given. Houses with no `at` never collide.
+9. Given houses and a plan that can be read, `build` only refuses a town for a repeated name, a real collision, a street past the edge of the grid, or because it would replace a town with a house whose name wasn't given. Houses with no `at` never collide.
 10. If a house could be lifted from a town file before a `build`, a house of that name can be lifted from it afterwards, whether the build succeeded or not.
 11. A build that gives a house for every name in the old town is never refused on account of that town, and saves just what it would save to a new file.
 12. Drawings that exist keep their shapes, so a part turns within the box around its cubes, and not within its drawn grid.
+13. In `update` and `remove`, no house moves or turns unless the plan names it, and a house that gets a free place never collides.
+14. Every house, in its latest version, can be lifted from the town or is in the file that `remove` saved, even after a crash or simultaneous runs.
+15. A town never has more colors than its limit.
 
 ## Other rules
 - A house has at least one cube. A part may have none.
@@ -24,9 +27,16 @@ None.
 - Names match whatever their case, but Väinö isn't Vaino. The Turkish İ and ı don't match i and I.
 - A plan that names a house twice, or one that wasn't given, is refused.
 - Nothing is nudged aside to avoid a collision, since a child may have chosen that very spot.
-- Houses with no `at` go in the order of the command line, with two empty cells between them.
+- In `build`, houses with no `at` go in the order of the command line, with two empty cells between them.
 - The difference between two colors is 2r² + 4g² + 3b², of the differences in red, green and blue. Ties go by the colors' values, so the order of the houses never changes what a color becomes.
 - In a picture, glass cubes that touch make one pane, with the color of the nearest.
 - An empty file may be replaced by any output. A damaged house or town isn't replaced.
 - The houses that a build would lose are listed in the old town's order and spelling. A build that's refused for another reason too, such as a collision, gives only that other message.
 - Of two builds that save to one file at once, the later to save is judged against the town that the earlier one saved.
+- Runs that change one town at once take effect one after the other, and that includes `build`. A run waits for as long as the one before it takes.
+- Free places keep clear of every house that's standing, even one that's in the air or under the ground. A house with `anywhere` isn't standing until it has its new place.
+- If a house's best free place has its corner past the edge of the grid, the update is refused. It doesn't get the next best place.
+- `build` doesn't take over the color limit of the town that it replaces. Without `--colors`, the limit is 256 again.
+- A town that was saved before towns had a limit has its number of colors as its limit if any were merged, and otherwise 256.
+- `remove` names the last house in the town's spelling, and refuses it before it looks at the output file.
+- A `remove` that's cut short may leave the house both in its file and in the town. Running it again finishes the job.
