@@ -1,6 +1,7 @@
 import ./drawing
 import ./house { Block, Part, PartsCollide }
 import ./motion { Orientation, mirror, quarter_turn }
+import ./palette { ColorLimit }
 import ./samples { glass, row_house, solid }
 import ./space { Point, SavedPoint }
 import ./town { Entry, Placement }
@@ -36,6 +37,7 @@ test "a town reads back wherever its house stands" (orientation: Orientation, co
 // The first version of the program saved these. Children keep their files, so don't make them anew.
 const old_house: [u8] = embed "golden/aino.house"
 const old_town: [u8] = embed "golden/aino.town"
+const old_unmerged_town: [u8] = embed "golden/unmerged.town"
 
 test "the files of the first version still read" {
   house = drawing.parse("""
@@ -53,6 +55,17 @@ test "the files of the first version still read" {
   placement = Placement { orientation: mirror(:x), corner: Point(5, -6, -7) }
   expect decode(old_house) == :house(house)
   expect decode(old_town) == :town(Town.build([Entry { house, placement }], 2))
+}
+
+test "an old town's limit is its number of colors if any were merged, and otherwise 256" {
+  (file, colors, limit) = each((old_town, 2, 2), (old_unmerged_town, 3, 256))
+  :town(town) = decode(file) else panic("it's a town")
+  expect town.palette.colors.size == colors and town.color_limit == limit
+}
+
+test "a town keeps its limit, even if its colors don't reach it" (limit: ColorLimit) {
+  file = encode(:town(Town.build([Entry { house: sample_house() }], limit)))
+  expect decode(file) is :town(town) and town.color_limit == limit
 }
 
 test "a file that's cut short or changed anywhere is refused" {
@@ -87,6 +100,7 @@ test "a town that's forged with a good checksum is refused, or keeps the rules" 
       model = decode(forged) catch _ { continue }
       :town(town) = model else panic("one byte can't make a house of a town")
       expect Set.of(town.cubes().map(cube => cube.cell)).size == town.cubes().size
+      expect town.palette.colors.size <= town.color_limit
       expect town.lots.all(lot => town.lift(lot.house.builder) == lot.house)
       expect town.palette.slots.all(
         (color, _) => town.palette.get(color)?.material == color.material

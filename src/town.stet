@@ -2,7 +2,7 @@
 part town_shape, proofs/town
 
 import bytes { Bytes }
-import ./color { Color }
+import ./color { Color, max_colors }
 import ./cubes { Cube, are_apart, describe, find_collisions }
 import ./house { House }
 import ./motion { Motion, Orientation, upright }
@@ -23,9 +23,31 @@ pub data Entry { house: House, placement: Placement = Placement {} }
 // A lot keeps the house as it was handed in, so that lifting it out has nothing to undo.
 pub data Lot { house: House, orientation: Orientation, corner: SavedPoint }
 
-pub type Town { pub readonly palette: Palette, pub readonly lots: List<Lot> }
+pub type Town {
+  pub readonly palette: Palette,
+  pub readonly lots: List<Lot>,
+  pub readonly color_limit: ColorLimit,
+}
+  // A town never has more colors than its limit.
+  claim @palette.colors.size <= @color_limit
 
-pub Town is Bytes
+pub Town is Bytes {
+  version = 2
+
+  fn upgrade(take old: TownV1) -> Town {
+    claim result.lots == old.lots and result.palette == old.palette
+
+    kept = old.palette.colors.size
+    color_limit = if kept < old.palette.slots.size { kept } else { max_colors }
+    Town { palette: old.palette, lots: old.lots, color_limit }
+  }
+}
+
+// A town from before they kept their limit. Merging stopped at that limit, which was 2 or more.
+data TownV1 { palette: Palette, lots: List<Lot> }
+  where palette.colors.size >= min(palette.slots.size, 2)
+
+pub TownV1 is Bytes
 
 spec fn lot_colors(lots: [Lot]) -> [Color] { lots.flat_map(lot => lot.house.block_colors()) }
 
@@ -93,7 +115,10 @@ pub fn Town.build(entries: [Entry], limit: ColorLimit) -> Town {
   }
 
   // The colors fit the palette.
-  claim if succeeds { result.palette.colors.size <= limit }
+  claim if succeeds {
+    result.palette.colors.size <= limit and result.color_limit == limit
+  }
+
   claim if succeeds { chosen.all(color => result.palette.slots.has(color)) }
 
   // No color is made up.
@@ -136,7 +161,7 @@ pub fn Town.build(entries: [Entry], limit: ColorLimit) -> Town {
   check_collisions(cubes, lots)
   wanted = cubes.map(cube => cube.color)
   prove wanted == chosen by { same_houses_have_same_colors(lots, entries) }
-  Town { palette: Palette.fitting(wanted, limit), lots }
+  Town { palette: Palette.fitting(wanted, limit), lots, color_limit: limit }
 }
 
 proof fn same_houses_have_same_colors(lots: [Lot], entries: [Entry]) {
