@@ -6,9 +6,10 @@ import ./color { max_colors }
 import ./drawing
 import ./failure { refused }
 import ./model_file
+import ./names { Name }
 import ./palette { ColorLimit }
 import ./picture
-import ./plan
+import ./plan { Plan }
 import ./report
 import ./storage { problem_in }
 import ./town { Entry, Town }
@@ -47,15 +48,16 @@ fn make(file: cli.File, out: cli.File) -> Text {
   report.house_summary(house)
 }
 
+fn read_plan(given: cli.File?, builders: [Name]) -> Plan {
+  file = given else return Plan {}
+  text = storage.read_text(file)
+  plan.parse(text, builders) catch e { fail problem_in(file, "{e}") }
+}
+
 fn build(files: [cli.File], options: BuildOptions) -> Text {
   houses = files.map(file => storage.load_house(file))
-  entries = if options.plan is some(file) {
-    text = storage.read_text(file)
-    plan.apply(text, houses) catch e { fail problem_in(file, "{e}") }
-  } else {
-    houses.map(house => Entry { house })
-  }
-
+  layout = read_plan(options.plan, houses.map(house => house.builder))
+  entries = houses.map(house => layout.apply(Entry { house }))
   town = Town.build(entries, options.colors) catch e { fail refused("{e}") }
   storage.save(options.out, :town(town), :just_made)
   report.town_summary(town)

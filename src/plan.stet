@@ -1,45 +1,65 @@
 // Reads the text that says where houses should stand. README.md describes its lines.
-import ./house { House }
 import ./lines { Line }
-import ./names
+import ./motion { Orientation, upright }
+import ./names { Name }
+import ./space { SavedPoint }
 import ./town { Entry, Placement }
 
-// Pairs each house with what the plan says of it, which may be nothing.
-pub fn apply(text: Str, houses: [House]) -> List<Entry> {
-  claim if succeeds { result.map(entry => entry.house) == houses }
+pub type Place = at(SavedPoint) | anywhere
 
-  placements = parse(text, Set.of(houses.map(house => names.key(house.builder))))
-  houses.map(house => Entry {
-    house,
-    placement: placements.get(names.key(house.builder)) else Placement {},
-  })
+// What a plan says of one house.
+pub data Request { orientation: Orientation = upright, place: Place? = none }
+
+// The requests are filed under the keys of the houses' names.
+pub data Plan { requests: Map<Text, Request> = Map() }
+
+pub fn Plan.request_for(self, builder: Str) -> Request? { @requests.get(names.key(builder)) }
+
+// A request replaces all of a house's turns, but only replaces its corner if it has a place.
+pub fn Plan.apply(self, entry: Entry) -> Entry {
+  claim result.house == entry.house
+
+  request = @request_for(entry.house.builder) else return entry
+  corner: SavedPoint? = match request.place {
+    some(:at(point)) => point
+    some(:anywhere) => none
+    none => entry.placement.corner
+  }
+
+  Entry { ..entry, placement: Placement { orientation: request.orientation, corner } }
 }
 
-fn parse(text: Str, known_keys: Set<Text>) -> Map<Text, Placement> {
-  var placements = Map<Text, Placement>(), current_key: Text? = none
+// The plan may only name these builders.
+pub fn parse(text: Str, builders: [Name]) -> Plan {
+  known_keys = Set.of(builders.map(builder => names.key(builder)))
+  var requests = Map<Text, Request>(), current_key: Text? = none
   for line in lines.split(text) {
     if line.keyword == "house" {
       name = line.name()
       key = names.key(name)
       if not known_keys.has(key) { fail line.mistake("none of the houses is named {name}") }
-      if placements.has(key) { fail line.mistake("{name} is already in the plan") }
-      placements[key] = Placement {}
+      if requests.has(key) { fail line.mistake("{name} is already in the plan") }
+      requests[key] = Request {}
       current_key = key
     } else {
       key = current_key else fail line.mistake("a plan begins with: house NAME")
-      add(edit placements[key], line)
+      add(edit requests[key], line)
     }
   }
 
-  placements
+  Plan { requests }
 }
 
-fn add(edit placement: Placement, line: Line) {
+fn add(edit request: Request, line: Line) {
   match line.keyword {
-    "turn" => placement.orientation = placement.orientation.then(line.turn())
-    "mirror" => placement.orientation = placement.orientation.then(line.mirror())
-    "at" if placement.corner is none => placement.corner = line.point(line.words)
-    "at" => fail line.mistake("this house already has a place")
+    "turn" => request.orientation = request.orientation.then(line.turn())
+    "mirror" => request.orientation = request.orientation.then(line.mirror())
+    "at" | "anywhere" if request.place is not none => {
+      fail line.mistake("this house already has a place")
+    }
+    "at" => request.place = :at(line.point(line.words))
+    "anywhere" if line.words.is_empty() => request.place = :anywhere
+    "anywhere" => fail line.mistake("expected nothing after anywhere")
     else => fail line.mistake("expected house, at, turn or mirror")
   }
 }

@@ -2,25 +2,42 @@ import ./motion { mirror, quarter_turn }
 import ./samples { row_house, solid }
 import ./space { Point }
 
-fn houses() -> List<House> {
-  ["Aino", "Eino", "Väinö"].map(name => row_house(name, [solid(0, 0, 0)]))
+const builders: List<Name> = ["Aino", "Eino", "Väinö"]
+
+// How each house stands after the plan, if they all stood like `before`.
+fn placements(text: Str, before: Placement = Placement {}) -> List<Placement> {
+  plan = parse(text, builders)
+  builders.map(name => {
+    plan.apply(Entry { house: row_house(name, [solid(0, 0, 0)]), placement: before }).placement
+  })
 }
 
 test "a plan may place a house, only turn it, or leave it out" {
-  entries = apply("house väinö\nturn z 90\nat 1 -2 3\nmirror x\nhouse Aino\nmirror y", houses())
-  expect entries.map(entry => entry.placement) == [
+  expect placements("house väinö\nturn z 90\nat 1 -2 3\nmirror x\nhouse Aino\nmirror y") == [
     Placement { orientation: mirror(:y) },
     Placement {},
     Placement { orientation: quarter_turn(:z).then(mirror(:x)), corner: Point(1, -2, 3) },
   ]
 }
 
+test "for a house with no place yet, `anywhere` is the same as no `at`" {
+  expect placements("house Aino\nanywhere\nmirror y") == placements("house Aino\nmirror y")
+}
+
+test "a house that's named gets just the plan's turns, and keeps its corner unless it's moved" {
+  before = Placement { orientation: quarter_turn(:z), corner: Point(7, 8, 9) }
+  expect placements("house Aino\nmirror y\nhouse Eino\nanywhere", before)
+    == [Placement { ..before, orientation: mirror(:y) }, Placement {}, before]
+  expect placements("house Aino\nat 1 2 3\nhouse Eino", before)
+    == [Placement { corner: Point(1, 2, 3) }, Placement { corner: before.corner }, before]
+}
+
 test "a comment doesn't hide the rest of a plan whose lines end with CR" {
-  expect apply("# Our town\rhouse Aino\rat 5 5 0\r", houses())[0].placement.corner == Point(5, 5, 0)
+  expect placements("# Our town\rhouse Aino\rat 5 5 0\r")[0].corner == Point(5, 5, 0)
 }
 
 fn mistake_in(text: Str) -> Text {
-  _ = apply(text, houses()) catch e { return "{e}" }
+  _ = parse(text, builders) catch e { return "{e}" }
   "no mistake"
 }
 
@@ -29,3 +46,7 @@ expect mistake_in("house Vaino") == "line 1: none of the houses is named Vaino"
 expect mistake_in("house Aino\nhouse AINO") == "line 2: AINO is already in the plan"
 expect mistake_in("house Aino\nat 0 0 0\nat 1 0 0") == "line 3: this house already has a place"
 expect mistake_in("house Aino\nmove 1 0 0") == "line 2: expected house, at, turn or mirror"
+expect mistake_in("house Aino\nanywhere near") == "line 2: expected nothing after anywhere"
+
+expect mistake_in("house Aino\n{each("at 0 0 0", "anywhere")}\n{each("at 1 0 0", "anywhere")}")
+  == "line 3: this house already has a place"
