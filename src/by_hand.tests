@@ -4,7 +4,7 @@ import ./color { Colors }
 import ./cubes { Cube }
 import ./motion { Axis }
 import ./samples { SmallPoint, glass, solid }
-import ./space { Point }
+import ./space { Bounds, Point }
 
 pub const paints: Colors = [solid(255, 0, 0), solid(0, 0, 255), glass(255, 0, 0)]
 
@@ -54,6 +54,31 @@ pub fn put_down(take cubes: List<Cube>, steps: [Step], corner: Point) -> List<Cu
 
 pub fn share_a_cell(cubes: [Cube]) -> Bool {
   cubes.any(cube => cubes.count(other => other.cell == cube.cell) > 1)
+}
+
+// Tries every cell of larger and larger squares, row by row.
+pub fn free_place(width: Int, depth: Int, standing: [Bounds]) -> Point {
+  west = standing.map(box => box.low.x).min() else 0
+  north = standing.map(box => box.low.y).min() else 0
+  var side = max(width, depth)
+  loop {
+    for y in north..=north + side - depth {
+      for x in west..=west + side - width {
+        is_free = standing.all(box => {
+          empty_between(x, x + width - 1, box.low.x, box.high.x) >= 2
+            or empty_between(y, y + depth - 1, box.low.y, box.high.y) >= 2
+        })
+
+        if is_free { return Point(x, y, 0) }
+      }
+    }
+
+    side += 1
+  }
+}
+
+fn empty_between(first: Int, last: Int, other_first: Int, other_last: Int) -> Int {
+  max(first, other_first) - min(last, other_last) - 1
 }
 
 fn slide(edit cubes: List<Cube>, x: Int, y: Int, z: Int) {

@@ -1,7 +1,7 @@
 // Finds places for the houses that weren't given one.
 import ./space { Bounds, Point, origin }
 
-const street_width = 2
+pub const street_width = 2
 
 // Whether there's a street between two boxes, with `b` to the east or the south of `a`.
 pub spec fn is_across_street(a: Bounds, b: Bounds) -> Bool {
