@@ -1,13 +1,15 @@
 // A town: everybody's houses, each in its place, with one palette.
-part town_shape, proofs/town
+part town_changes, town_shape, proofs/town
 
 import bytes { Bytes }
 import ./color { Color, max_colors }
 import ./cubes { Cube, are_apart, describe, find_collisions }
+import ./free_places
 import ./house { House }
 import ./motion { Motion, Orientation, upright }
 import ./names { Name }
 import ./palette { ColorLimit, Palette, is_closest, without_repeats }
+import ./plan { Plan }
 import ./shapes {
   Spot, are_congruent, corner_of, has_no_overlap, is_box_around, length, put_down, share_a_spot,
   spot_of,
@@ -15,7 +17,7 @@ import ./shapes {
 import ./space { Bounds, Point, SavedPoint, enclose, origin }
 import ./streets
 
-// How a house should stand. Without a corner, it gets the next free place on a street.
+// How a house should stand. Without a corner, a place is found for it.
 pub data Placement { orientation: Orientation = upright, corner: SavedPoint? = none }
 
 pub data Entry { house: House, placement: Placement = Placement {} }
