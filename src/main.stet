@@ -14,16 +14,17 @@ import ./report
 import ./storage { problem_in }
 import ./town { Entry, Town }
 
-// A house or a town is only saved by `storage.save`, which needs a proof that it can be read again.
-claim never uses model_file.encode except [storage.save]
+// A house or a town only becomes bytes where there's a proof that it can be read again.
+claim never uses model_file.encode except [storage.contents_of]
 
 // Builds a town out of children's cube houses.
 type Command =
-  | make(drawing: cli.File, Output)           // make a house file from a text drawing
-  | build(houses: HouseFiles, BuildOptions)   // combine house files into a town file
+  | make(drawing: cli.File, Output)  // make a house file from a text drawing
+  | build(houses: HouseFiles, BuildOptions)  // combine house files into a town file
+  | update(town: cli.File, houses: List<cli.File>, UpdateOptions)  // add, replace or move houses
   | lift(town: cli.File, name: Text, Output)  // copy one child's house out of a town
-  | show(file: cli.File)                      // describe a house or a town
-  | draw(file: cli.File, Output)              // draw a house or a town as an SVG picture
+  | show(file: cli.File)  // describe a house or a town
+  | draw(file: cli.File, Output)  // draw a house or a town as an SVG picture
 
 type HouseFiles = List<cli.File> where it.size > 0
 
@@ -33,12 +34,18 @@ data BuildOptions {
   colors: ColorLimit = max_colors,  // how many colors the town may have
 }
 
+data UpdateOptions {
+  plan: cli.File?,      // a text that says which houses move or turn
+  colors: ColorLimit?,  // how many colors the town may have from now on
+}
+
 data Output {
   out: cli.File,  // the file to write
 }
 
 Command is cli.Cli
 BuildOptions is cli.Cli { out as "-o --out FILE" }
+UpdateOptions is cli.Cli
 Output is cli.Cli { out as "-o --out FILE" }
 
 fn make(file: cli.File, out: cli.File) -> Text {
@@ -59,7 +66,19 @@ fn build(files: [cli.File], options: BuildOptions) -> Text {
   layout = read_plan(options.plan, houses.map(house => house.builder))
   entries = houses.map(house => layout.apply(Entry { house }))
   town = Town.build(entries, options.colors) catch e { fail refused("{e}") }
-  storage.save(options.out, :town(town), :just_made)
+  storage.save_built(options.out, town)
+  report.town_summary(town)
+}
+
+fn update(file: cli.File, house_files: [cli.File], options: UpdateOptions) -> Text {
+  _turn = storage.take_turn(file)
+  before = storage.load_town(file)
+  houses = house_files.map(house_file => storage.load_house(house_file))
+  builders = before.lots.map(lot => lot.house.builder) + houses.map(house => house.builder)
+  layout = read_plan(options.plan, builders)
+  limit = options.colors else before.color_limit
+  town = before.updated(houses, layout, limit) catch e { fail refused("{e}") }
+  storage.save(file, :town(town), :just_made)
   report.town_summary(town)
 }
 
@@ -91,6 +110,7 @@ fn run(command: Command) -> Text {
   match command {
     :make(file, output) => make(file, output.out)
     :build(files, options) => build(files, options)
+    :update(file, houses, options) => update(file, houses, options)
     :lift(file, name, output) => lift(file, name, output.out)
     :show(file) => show(file)
     :draw(file, output) => draw(file, output.out)

@@ -429,6 +429,80 @@ test "whatever fails, the town is the old one or the new one" with scenarios {
   })
 }
 
+// Makes NAME.house, which is a row of red cubes.
+fn make_row(name: Str, length: Int = 1) {
+  write_file("drawing.txt", "house {name}\ncolor R red\n| {"R".repeat(length)}")
+  expect run_command("make drawing.txt -o {name}.house").exit_code == 0
+}
+
+test "update says why it refuses, and leaves the town as it was" with scenarios {
+  with_houses(() => {
+    expect run_command(build_both).exit_code == 0
+    make_row("Onni")
+    make_row("AINO", 7)
+    write_file("empty.town", "")
+    write_file("stranger.txt", "house Eino")
+    write_file("edge.txt", "house Aino\nat 2147483647 2147483647 0\nhouse Väinö\nanywhere")
+    saved = read_file_bytes("our.town")
+    for (arguments, message) in [
+      ("our.town --plan stranger.txt", "stranger.txt: line 1: none of the houses is named Eino"),
+      (
+        "our.town Onni.house Onni.house",
+        "two houses are named Onni, so give one of them another name",
+      ),
+      ("our.town AINO.house", "AINO and Väinö collide in 1 cell, first at 6 0 0"),
+      ("our.town --plan edge.txt", "the next free place for Väinö is past the edge of the grid"),
+      ("our.town our.town", "our.town: it's a town, and not a house"),
+      ("aino.house Onni.house", "aino.house: it's a house, and not a town"),
+      ("empty.town Onni.house", "empty.town: it isn't a house file or a town file"),
+    ] {
+      expect run_command("update {arguments}") == refusal(message)
+    }
+
+    for arguments in ["new Onni.house", "our.town new", "our.town --plan new"] {
+      expect run_command("update {arguments}")
+        == CommandResult { exit_code: 2, stderr: "town: new: no such file or folder\n" }
+    }
+
+    expect run_command("update our.town --colors 1").exit_code == 2
+    expect read_file_bytes("our.town") == saved and read_file_bytes("new") is none
+  })
+}
+
+test "a town keeps to its color limit until it's given another" with scenarios {
+  with_houses(() => {
+    expect run_command("build aino.house --colors 3 -o our.town").exit_code == 0
+    for (command, colors) in [
+      ("update our.town vaino.house", "merged into 3"),
+      ("update our.town --colors 2", "merged into 2"),
+      ("update our.town", "merged into 2"),
+      ("update --colors 4 our.town", "none changed"),
+      ("update our.town --colors 2", "merged into 2"),
+      (build_both[..], "none changed"),
+    ] {
+      expect run_command(command).stdout.ends_with("\n4 colors, {colors}\n")
+    }
+  })
+}
+
+test "an update and another run on its town take effect one after the other" with scenarios {
+  other = each("update our.town Onni.house", "build aino.house Onni.house -o our.town")
+  is_update_paused = each(true, false)
+  with_houses(() => {
+    make_row("Onni")
+    expect run_command("build aino.house -o our.town").exit_code == 0
+    join = "update our.town vaino.house"
+    if is_update_paused { check_concurrent(join, other) } else { check_concurrent(other, join) }
+  })
+}
+
+test "whatever fails, an update is made whole or not at all" with scenarios {
+  with_houses(() => {
+    expect run_command("build aino.house -o our.town").exit_code == 0
+    check_all_or_nothing("update our.town vaino.house")
+  })
+}
+
 test "show lists a town's houses, and the colors that changed" with scenarios {
   with_houses(() => {
     summary = run_command("{build_both} --colors 3").stdout

@@ -41,13 +41,49 @@ pub fn load_town(file: cli.File) -> Town {
 // A lifted house is as old as its town, and its child may have worked on it since.
 pub type Origin = just_made | lifted
 
-pub fn save(file: cli.File, model: Model, origin: Origin) {
+pub fn contents_of(model: Model) -> List<u8> {
   // Whatever a command saves can be read again, as `model_file.decode` claims.
   proved require model.is_valid()
 
-  save_over(file, model_file.encode(model), old_contents => {
+  model_file.encode(model)
+}
+
+// Whoever saves a town has to have taken its turn.
+pub fn save(file: cli.File, model: Model, origin: Origin) {
+  proved require model.is_valid()
+
+  save_over(file, contents_of(model), old_contents => {
     check_replacement(old_contents, model, origin)
   })
+}
+
+// A build doesn't start from the old town, so it only takes its turn to save, and only if there's a
+// file to take turns on.
+pub fn save_built(file: cli.File, town: Town) {
+  proved require town.is_valid()
+
+  io.save_new(file.path(), contents_of(:town(town))) catch e {
+    if e.reason is not :exists { fail file_error(e) }
+    found = io.stat(file.path()) catch failure { fail file_error(failure) }
+    _turn = if found?.kind == :file { some(take_turn(file)) } else { none }
+    save(file, :town(town), :just_made)
+  }
+}
+
+// Keeps other runs from changing a town, until the town is saved or the result is dropped. The lock
+// in `save_over` isn't enough, since nothing else can be written under it.
+pub fn take_turn(file: cli.File) -> io.File {
+  loop {
+    {
+      opened = io.open_to_write(file.path(), create: false)
+      opened.lock()
+
+      // A save puts a new file at the town's name, and a lock on the old one keeps nobody out.
+      if io.stat(file.path()) is some(now) and now.is_same_file(opened.stat()) { return opened }
+    } catch e {
+      fail file_error(e)
+    }
+  }
 }
 
 pub fn save_picture(file: cli.File, svg: Str) {
