@@ -5,6 +5,7 @@ import printf
 import ./color { max_colors }
 import ./drawing
 import ./failure { refused }
+import ./house { House }
 import ./model_file
 import ./names { Name }
 import ./palette { ColorLimit }
@@ -22,6 +23,7 @@ type Command =
   | make(drawing: cli.File, Output)  // make a house file from a text drawing
   | build(houses: HouseFiles, BuildOptions)  // combine house files into a town file
   | update(town: cli.File, houses: List<cli.File>, UpdateOptions)  // add, replace or move houses
+  | remove(town: cli.File, name: Text, Output)  // move one child's house out of a town
   | lift(town: cli.File, name: Text, Output)  // copy one child's house out of a town
   | show(file: cli.File)  // describe a house or a town
   | draw(file: cli.File, Output)  // draw a house or a town as an SVG picture
@@ -82,9 +84,28 @@ fn update(file: cli.File, house_files: [cli.File], options: UpdateOptions) -> Te
   report.town_summary(town)
 }
 
+fn remove(file: cli.File, name: Str, out: cli.File) -> Text {
+  _turn = storage.take_turn(file)
+  before = storage.load_town(file)
+  house = find_house(before, name, file)
+  if before.lots.size == 1 {
+    fail problem_in(file, "{house.builder} is its last house, so it can't be removed")
+  }
+
+  town = before.without(name) catch _ { panic("the rest of a valid town is valid") }
+
+  // In this order, a crash leaves the house in at least one of the files.
+  storage.save(out, :house(house), :lifted)
+  storage.save(file, :town(town), :removed(house))
+  report.town_summary(town)
+}
+
+fn find_house(town: Town, name: Str, file: cli.File) -> House {
+  town.lift(name) else fail problem_in(file, "none of its houses is named {name}")
+}
+
 fn lift(file: cli.File, name: Str, out: cli.File) -> Text {
-  town = storage.load_town(file)
-  house = town.lift(name) else fail problem_in(file, "none of its houses is named {name}")
+  house = find_house(storage.load_town(file), name, file)
   storage.save(out, :house(house), :lifted)
   report.house_summary(house)
 }
@@ -111,6 +132,7 @@ fn run(command: Command) -> Text {
     :make(file, output) => make(file, output.out)
     :build(files, options) => build(files, options)
     :update(file, houses, options) => update(file, houses, options)
+    :remove(file, name, output) => remove(file, name, output.out)
     :lift(file, name, output) => lift(file, name, output.out)
     :show(file) => show(file)
     :draw(file, output) => draw(file, output.out)

@@ -1,7 +1,7 @@
 // These tests run the real main on a simulated machine.
 import server/scenarios {
-  CommandResult, check_all_or_nothing, check_concurrent, read_file, read_file_bytes, run_command,
-  write_file,
+  CommandResult, check_all_or_nothing, check_concurrent, power_loss, read_file, read_file_bytes,
+  run_command, write_file,
 }
 import ./by_hand { Sketch, Step, assemble, paints, parts_inside, put_down, share_a_cell }
 import ./cubes { Cube }
@@ -500,6 +500,107 @@ test "whatever fails, an update is made whole or not at all" with scenarios {
   with_houses(() => {
     expect run_command("build aino.house -o our.town").exit_code == 0
     check_all_or_nothing("update our.town vaino.house")
+  })
+}
+
+test "a town grows from week to week" with scenarios {
+  scenarios.run(main, autostart: false, () => {
+    write_file("aino.txt", "house Aino\ncolor R red\n| RR\n")
+    write_file("vaino.txt", "house Väinö\ncolor B blue\ncolor N navy\n| BBB\n| B.N\n")
+    write_file("bigger.txt", "house AINO\ncolor R red\n| RRRRR\n")
+    write_file("turn.txt", "house väinö\nturn z 90\n")
+    write_file("move.txt", "house Aino\nanywhere\n")
+    expect run_command("make aino.txt -o aino.house")
+      == CommandResult { stdout: "Aino: 2 cubes, 1 part, 1 color, 2 x 1 x 1\n" }
+    expect run_command("make vaino.txt -o vaino.house")
+      == CommandResult { stdout: "Väinö: 5 cubes, 1 part, 2 colors, 3 x 2 x 1\n" }
+    first = "Aino: 2 cubes, 2 x 1 x 1, at 0 0 0\n"
+    expect run_command("build aino.house --colors 2 -o our.town")
+      == CommandResult { stdout: "{first}1 color, none changed\n" }
+
+    second = "Väinö: 5 cubes, 2 x 3 x 1, at 4 0 0\n"
+    expect run_command("update our.town vaino.house --plan turn.txt")
+      == CommandResult { stdout: "{first}{second}3 colors, merged into 2\n" }
+
+    expect run_command("make bigger.txt -o aino.house")
+      == CommandResult { stdout: "AINO: 5 cubes, 1 part, 1 color, 5 x 1 x 1\n" }
+    expect run_command("update our.town aino.house")
+      == refusal("AINO and Väinö collide in 1 cell, first at 4 0 0")
+    moved = "AINO: 5 cubes, 5 x 1 x 1, at 4 5 0\n"
+    expect run_command("update our.town aino.house --plan move.txt")
+      == CommandResult { stdout: "{moved}{second}3 colors, merged into 2\n" }
+
+    expect run_command("remove our.town aino -o left.house")
+      == CommandResult { stdout: "{second}2 colors, none changed\n" }
+    expect read_file_bytes("left.house") == read_file_bytes("aino.house")
+  })
+}
+
+test "remove refuses what lift does, and leaves the town as it was" with scenarios {
+  with_houses(() => {
+    expect run_command(build_both).exit_code == 0
+    make_row("Aino")
+    files = ["our.town", "Aino.house", "vaino.house", "aino.txt", "new"]
+    saved = files.map(file => read_file_bytes(file))
+    for arguments in [
+      "our.town Eino -o new",
+      "our.town Aino -o Aino.house",
+      "our.town Aino -o vaino.house",
+      "our.town Aino -o aino.txt",
+      "our.town Aino -o our.town",
+      "our.town Aino -o no/folder",
+      "aino.house Aino -o new",
+      "new Aino -o aino.house",
+    ] {
+      lifted = run_command("lift {arguments}")
+      expect lifted.exit_code != 0 and run_command("remove {arguments}") == lifted
+      expect files.map(file => read_file_bytes(file)) == saved
+    }
+  })
+}
+
+test "the last house can't be removed" with scenarios {
+  with_houses(() => {
+    expect run_command("build aino.house -o our.town").exit_code == 0
+    saved = read_file_bytes("our.town")
+    expect run_command("remove our.town AINO -o left.house")
+      == refusal("our.town: Aino is its last house, so it can't be removed")
+    expect read_file_bytes("our.town") == saved and read_file_bytes("left.house") is none
+  })
+}
+
+test "a removal and another run on its town take effect one after the other" with scenarios {
+  other = each(
+    "update our.town Aino.house",
+    "build Aino.house vaino.house -o our.town",
+    "remove our.town Aino -o other.house",
+    "remove our.town Väinö -o other.house",
+  )
+  is_removal_paused = each(true, false)
+  with_houses(() => {
+    expect run_command(build_both).exit_code == 0
+    make_row("Aino")
+    leave = "remove our.town Aino -o left.house"
+    if is_removal_paused { check_concurrent(leave, other) } else { check_concurrent(other, leave) }
+  })
+}
+
+test "whatever fails, a house that's being removed is in the town or in its file" with scenarios {
+  with_houses(() => {
+    expect run_command(build_both).exit_code == 0
+    before = read_file_bytes("our.town")
+    house = read_file_bytes("aino.house")
+    leave = "remove our.town Aino -o left.house"
+    outcome = simulate(() => run_command(leave))
+    power_loss()
+    if read_file_bytes("our.town") == before {
+      expect outcome.exit_code != 0 and run_command(leave).exit_code == 0
+      power_loss()
+    }
+
+    expect read_file_bytes("left.house") == house
+    expect run_command("show our.town")
+      == CommandResult { stdout: "Väinö: 2 cubes, 2 x 1 x 1, at 6 0 0\n2 colors, none changed\n" }
   })
 }
 

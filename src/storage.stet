@@ -39,7 +39,8 @@ pub fn load_town(file: cli.File) -> Town {
 }
 
 // A lifted house is as old as its town, and its child may have worked on it since.
-pub type Origin = just_made | lifted
+// `removed` is for a town, and holds the house that was saved elsewhere and taken out of it.
+pub type Origin = just_made | lifted | removed(House)
 
 pub fn contents_of(model: Model) -> List<u8> {
   // Whatever a command saves can be read again, as `model_file.decode` claims.
@@ -107,10 +108,13 @@ Objection is Shown {
 }
 
 fn check_replacement(old_contents: [u8], model: Model, origin: Origin) {
-  // Whoever could lift a house out of the old file can lift one out of the new file.
+  // Whoever could lift a house out of the old file can lift one out of the new file, unless it's
+  // the very house that was removed.
   claim if succeeds and model_file.decode(old_contents) returns :town(old_town) {
     model is :town(town) and every name: Text {
-      if old_town.lift(name) is not none { town.lift(name) is not none }
+      if old_town.lift(name) is some(house) {
+        town.lift(name) is not none or origin == :removed(house)
+      }
     }
   }
 
@@ -126,6 +130,16 @@ fn check_replacement(old_contents: [u8], model: Model, origin: Origin) {
   match origin {
     :just_made => check_new_version(old_model, model)
     :lifted => if old_model != model { fail Objection.something_else }
+    :removed(house) => check_removal(old_model, model, house)
+  }
+}
+
+fn check_removal(old_model: Model, model: Model, removed: House) {
+  :town(old_town) = old_model else fail Objection.something_else
+  :town(town) = model else fail Objection.something_else
+  if old_town.lots.map(lot => lot.house).filter(house => house != removed)
+      != town.lots.map(lot => lot.house) {
+    fail Objection.something_else
   }
 }
 

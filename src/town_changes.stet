@@ -7,6 +7,11 @@ pub fn Town.updated(self, houses: [House], plan: Plan, limit: ColorLimit) -> Tow
   Town.grow(@entries_with(houses).map(entry => plan.apply(entry)), limit)
 }
 
+pub fn Town.without(self, builder: Str) -> Town {
+  key = names.key(builder)
+  Town.build(@lots.filter(lot => lot.key() != key).map(lot => lot.entry()), @color_limit)
+}
+
 // The town's houses in their latest versions and as they stand, and then the newcomers.
 fn Town.entries_with(self, houses: [House]) -> List<Entry> {
   given = by_key(houses)
