@@ -3,10 +3,13 @@ import server/scenarios {
   CommandResult, check_all_or_nothing, check_concurrent, power_loss, read_file, read_file_bytes,
   run_command, write_file,
 }
-import ./by_hand { Sketch, Step, assemble, paints, parts_inside, put_down, share_a_cell }
+import tasks
+import ./by_hand {
+  Sketch, Step, assemble, free_place, paints, parts_inside, put_down, share_a_cell,
+}
 import ./cubes { Cube }
 import ./samples { SmallPoint }
-import ./space { Point }
+import ./space { Bounds, Point, enclose, origin }
 
 const aino = """
   house Aino
@@ -552,8 +555,8 @@ test "remove refuses what lift does, and leaves the town as it was" with scenari
       "aino.house Aino -o new",
       "new Aino -o aino.house",
     ] {
-      lifted = run_command("lift {arguments}")
-      expect lifted.exit_code != 0 and run_command("remove {arguments}") == lifted
+      outcome = run_command("lift {arguments}")
+      expect outcome.exit_code != 0 and run_command("remove {arguments}") == outcome
       expect files.map(file => read_file_bytes(file)) == saved
     }
   })
@@ -602,6 +605,54 @@ test "whatever fails, a house that's being removed is in the town or in its file
     expect run_command("show our.town")
       == CommandResult { stdout: "Väinö: 2 cubes, 2 x 1 x 1, at 6 0 0\n2 colors, none changed\n" }
   })
+}
+
+test "four children who come and go at once all get their way" with scenarios {
+  with_houses(() => {
+    make_row("Onni")
+    make_row("Helmi")
+    make_row("Aino")
+    expect run_command(build_both).exit_code == 0
+    commands = [
+      "update our.town Onni.house",
+      "remove our.town Aino -o left.house",
+      "update our.town Aino.house",
+      "update our.town Helmi.house",
+    ]
+    outcomes = simulate(only: [], () => tasks.map_index(4, at => run_command(commands[at])))
+    expect outcomes.all(outcome => outcome.exit_code == 0)
+    expect lifted("Onni") == read_file_bytes("Onni.house")
+    expect lifted("Helmi") == read_file_bytes("Helmi.house")
+    expect lifted("Väinö") == read_file_bytes("vaino.house")
+
+    // Aino's new version either left in place of her old one, or joined after that had left.
+    (earlier, latest) = (read_file_bytes("aino.house"), read_file_bytes("Aino.house"))
+    places = (read_file_bytes("left.house"), lifted("Aino"))
+    expect places == (latest, none) or places == (earlier, latest)
+  })
+}
+
+test "a build that finds no town doesn't overtake a removal from the one that's built meanwhile"
+    with scenarios {
+  with_houses(() => {
+    make_row("Aino")
+    commands = [
+      ["build Aino.house vaino.house -o our.town", "show our.town"],
+      [build_both[..], "remove our.town Aino -o left.house"],
+    ]
+    outcomes = simulate(only: [], () => {
+      tasks.map_index(2, at => commands[at].map(command => run_command(command)))
+    })
+
+    expect outcomes.all(both => both.all(outcome => outcome.exit_code == 0))
+  })
+}
+
+// The file that `lift` gives for a house in our.town.
+fn lifted(name: Str) -> List<u8>? {
+  write_file("lifted", "")
+  if run_command("lift our.town '{name}' -o lifted").exit_code != 0 { return none }
+  read_file_bytes("lifted")
 }
 
 test "show lists a town's houses, and the colors that changed" with scenarios {
@@ -724,5 +775,159 @@ test "every cube gets from its drawing to where hands would put it" (club: Club)
     expect town.cubes().size == expected.size and Set.of(town.cubes()) == Set.of(expected)
     expect run_command("draw our.town -o our.svg").exit_code == 0
     expect read_file("our.svg") == picture.svg(town.cubes())
+  })
+}
+
+// A house in the shape of an L, with a color for each arm.
+data Cabin { pupil: Pupil, spelling: Spelling, arms: (Arm, Arm), shades: (u8, u8) }
+type Arm = Int where 1 <= it <= 4
+
+// What a week's plan says of one house.
+data Wish { pupil: Pupil, steps: Steps, place: WishedPlace }
+type Steps = List<Step> where it.size <= 2
+type WishedPlace = same | anywhere | at(SmallPoint)
+
+type Week = update(cabins: Cabins, wishes: Wishes, colors: FewColors?) | remove(Pupil)
+type Cabins = List<Cabin> where it.size <= 3
+type Wishes = List<Wish> where it.size <= 3
+type FewColors = Int where 2 <= it <= 6
+type Year = List<Week> where it.size <= 6
+
+// A slow model of a house in a town.
+data Resident { cabin: Cabin, steps: List<Step> = [], corner: Point? = none }
+
+fn Cabin.name(self) -> Str { @pupil.spellings[@spelling] }
+
+// The cells, each with the letter of its color.
+fn Cabin.cells(self) -> List<(Point, Char)> {
+  List.filled_by(@arms.0, x => (Point(x, 0, 0), Char('A')))
+    + List.filled_by(@arms.1, y => (Point(0, y + 1, 0), Char('B')))
+}
+
+// Makes the house, and returns its file's name.
+fn Cabin.make(self) -> Text {
+  var text = "house {@name()}\n"
+  text.add("color A #{Int(@shades.0).hex(6)}\ncolor B #{Int(@shades.1).hex(6)}\n")
+  for (cell, letter) in @cells() { text.add("cube {letter} at {cell}\n") }
+  file = "{@pupil.name}-{@spelling}-{@arms.0}-{@arms.1}-{@shades.0}-{@shades.1}.house"
+  if read_file_bytes(file) is none {
+    write_file("drawing.txt", text)
+    expect run_command("make drawing.txt -o {file}").exit_code == 0
+  }
+
+  file
+}
+
+fn Resident.cubes(self) -> List<Cube> {
+  cubes = @cabin.cells().map(((cell, _)) => Cube { cell, color: paints[0], owner: 0 })
+  put_down(cubes, @steps, @corner else origin)
+}
+
+fn Resident.box(self) -> Bounds {
+  var box: Bounds? = none
+  for cube in @cubes() { enclose(edit box, Bounds(cube.cell, cube.cell)) }
+  box else panic("a cabin has cubes")
+}
+
+fn Wish.lines(self) -> Text {
+  "house {@pupil.spellings[0]}\n{step_lines(@steps)}" + match @place {
+    :same => ""
+    :anywhere => "anywhere\n"
+    :at(corner) => "at {corner.point()}\n"
+  }
+}
+
+// The town after an update, or none if it should be refused.
+fn update_by_hand(take town: List<Resident>, cabins: [Cabin], wishes: [Wish]) -> List<Resident>? {
+  for at, cabin in cabins {
+    if cabins[..at].any(other => other.pupil == cabin.pupil) { return none }
+    match town.find_where(resident => resident.cabin.pupil == cabin.pupil) {
+      some(position) => town[position].cabin = cabin
+      none => town.push(Resident { cabin })
+    }
+  }
+
+  for at, wish in wishes {
+    if wishes[..at].any(other => other.pupil == wish.pupil) { return none }
+    edit resident = try town.first_where(other => other.cabin.pupil == wish.pupil)
+    resident.steps = copy wish.steps
+    match wish.place {
+      :same => {}
+      :anywhere => resident.corner = none
+      :at(corner) => resident.corner = corner.point()
+    }
+  }
+
+  if share_a_cell(standing(town).flat_map(resident => resident.cubes())) { return none }
+  for at in 0..town.size {
+    if town[at].corner is none {
+      size = town[at].box().size()
+      town[at].corner = free_place(size.x, size.y, standing(town).map(other => other.box()))
+    }
+  }
+
+  town
+}
+
+fn standing(town: [Resident]) -> List<Resident> {
+  town.filter(resident => resident.corner is not none)
+}
+
+// Builds the model's town from scratch, as fresh.town, with an `at` for every house.
+fn build_afresh(town: [Resident], limit: Int) -> CommandResult {
+  var command = "build --colors {limit} --plan plan.txt -o fresh.town", text = ""
+  for resident in town {
+    command.add(" {resident.cabin.make()}")
+    text.add("house {resident.cabin.name()}\n{step_lines(resident.steps)}")
+    text.add("at {resident.box().low}\n")
+  }
+
+  write_file("plan.txt", text)
+  write_file("fresh.town", "")
+  run_command(command)
+}
+
+test "a town that changes is the one that hands would build afresh" (first: Cabin, year: Year)
+    with scenarios {
+  scenarios.run(main, autostart: false, () => {
+    var town: List<Resident> = [Resident { cabin: first, corner: origin }], limit = 3
+    expect run_command("build {first.make()} --colors 3 -o our.town").exit_code == 0
+    for week in year {
+      before = read_file_bytes("our.town")
+      var command = "", expected: List<Resident>? = none, new_limit = limit
+      var leaver: Cabin? = none
+      match week {
+        :update(cabins, wishes, colors) => {
+          write_file("wishes.txt", wishes.map(wish => wish.lines()).join(""))
+          command = "update our.town --plan wishes.txt"
+          for cabin in cabins { command.add(" {cabin.make()}") }
+          if colors is some(count) { command.add(" --colors {count}") }
+          new_limit = colors else limit
+          expected = update_by_hand(town, cabins, wishes)
+        }
+        :remove(pupil) => {
+          command = "remove our.town '{pupil.spellings[1]}' -o left.house"
+          rest = town.filter(resident => resident.cabin.pupil != pupil)
+          if 0 < rest.size < town.size {
+            leaver = town.first_where(resident => resident.cabin.pupil == pupil)?.cabin
+            expected = rest
+          }
+        }
+      }
+
+      write_file("left.house", "")
+      outcome = run_command(command)
+      expect read_file_bytes("left.house")
+        == if leaver is some(cabin) { read_file_bytes(cabin.make()) } else { some([]) }
+      if expected is some(changed) {
+        expect outcome.exit_code == 0 and outcome == build_afresh(changed, new_limit)
+        expect read_file_bytes("our.town") == read_file_bytes("fresh.town")
+        town = changed
+        limit = new_limit
+      } else {
+        expect outcome.exit_code == 1 and outcome.stdout == ""
+        expect read_file_bytes("our.town") == before
+      }
+    }
   })
 }
