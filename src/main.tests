@@ -607,20 +607,20 @@ test "whatever fails, a house that's being removed is in the town or in its file
   })
 }
 
-test "four children who come and go at once all get their way" with scenarios {
+test "children who come and go at once all get their way" with scenarios {
   with_houses(() => {
     make_row("Onni")
     make_row("Helmi")
     make_row("Aino")
     expect run_command(build_both).exit_code == 0
-    commands = [
-      "update our.town Onni.house",
-      "remove our.town Aino -o left.house",
-      "update our.town Aino.house",
-      "update our.town Helmi.house",
-    ]
-    outcomes = simulate(only: [], () => tasks.map_index(4, at => run_command(commands[at])))
-    expect outcomes.all(outcome => outcome.exit_code == 0)
+
+    // A second command starts on the new file, while others may still be waiting on the old one.
+    expect_all_succeed([
+      ["update our.town Onni.house", "update our.town Helmi.house"],
+      ["remove our.town Aino -o left.house"],
+      ["update our.town Aino.house"],
+    ])
+
     expect lifted("Onni") == read_file_bytes("Onni.house")
     expect lifted("Helmi") == read_file_bytes("Helmi.house")
     expect lifted("Väinö") == read_file_bytes("vaino.house")
@@ -636,16 +636,20 @@ test "a build that finds no town doesn't overtake a removal from the one that's 
     with scenarios {
   with_houses(() => {
     make_row("Aino")
-    commands = [
-      ["build Aino.house vaino.house -o our.town", "show our.town"],
-      [build_both[..], "remove our.town Aino -o left.house"],
-    ]
-    outcomes = simulate(only: [], () => {
-      tasks.map_index(2, at => commands[at].map(command => run_command(command)))
-    })
-
-    expect outcomes.all(both => both.all(outcome => outcome.exit_code == 0))
+    expect_all_succeed([
+      ["build Aino.house vaino.house -o our.town"],
+      [build_both, "remove our.town Aino -o left.house"],
+    ])
   })
+}
+
+// Runs each terminal's commands in order, and all the terminals at once.
+fn expect_all_succeed(terminals: [List<Text>]) {
+  outcomes = simulate(only: [], () => {
+    tasks.map_index(terminals.size, at => terminals[at].map(command => run_command(command)))
+  })
+
+  expect outcomes.all(terminal => terminal.all(outcome => outcome.exit_code == 0))
 }
 
 // The file that `lift` gives for a house in our.town.

@@ -35,6 +35,12 @@ test "if every house may go anywhere, the first goes to the origin" {
   expect places(town) == ["Aino at 0 0 0", "Eino at 0 3 0"]
 }
 
+test "a house that was turned into a free place takes the room of its turned box" {
+  layout = read_plan("house Aino\nanywhere\nturn z 90\nhouse Eino\nanywhere")
+  town = village().updated([row("Aino", 9)], layout, 256)
+  expect places(town) == ["Aino at 0 0 0", "Eino at 3 0 0"]
+}
+
 test "a new version that grows into its neighbor is refused" {
   layout = read_plan("house Eino\nat 0 2 0")
   expect village().updated([row("Aino", 3)], layout, 256) fails :collisions([
