@@ -45,3 +45,11 @@ test "$(tr -d , < out)" = "$((count * 24 * 24 * 24)) cubes drawn"
 
 "$PROGRAM" lift our.town "child $count" -o lifted > out
 cmp lifted "$count.house"
+
+# A child leaves and comes back, at the end of the list. Each color becomes what it did before.
+"$PROGRAM" show our.town | grep -v ' at ' | sort > colors
+"$PROGRAM" remove our.town "child $count" -o left > out
+cmp left "$count.house"
+test "$(tail -n 1 out | tr -d ,)" = "$((count * 256 - 256)) colors merged into 256"
+"$PROGRAM" update our.town left > out
+"$PROGRAM" show our.town | grep -v ' at ' | sort | cmp - colors

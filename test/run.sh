@@ -34,3 +34,21 @@ winner=$(cat winners)
 test "$(grep -c "^town: our.town: Newcomer $winner would be lost" refusals)" -eq 7
 "$PROGRAM" lift our.town "Newcomer $winner" -o winner
 cmp winner "$winner.new"
+
+# All eight join at once, while two others leave. Everybody gets their way.
+for n in $(seq 8); do
+  "$PROGRAM" update our.town "$n.new" > out && echo "$n" >> finished &
+done
+for child in aino eino; do
+  "$PROGRAM" remove our.town $child -o $child.left > out && echo $child >> finished &
+done
+wait
+
+test "$(wc -l < finished)" -eq 10
+test "$("$PROGRAM" show our.town | grep -c ' at ')" -eq 10
+cmp aino.left aino.house
+cmp eino.left eino.house
+for n in $(seq 8); do
+  "$PROGRAM" lift our.town "Newcomer $n" -o "$n.lifted" > out
+  cmp "$n.lifted" "$n.new"
+done
