@@ -18,6 +18,11 @@ import ./town { Entry, Town }
 // A house or a town only becomes bytes where there's a proof that it can be read again.
 claim never uses model_file.encode except [storage.contents_of]
 
+// A house only leaves a town once it's been saved to a file of its own.
+claim before storage.save(_, _, origin) {
+  if origin is :removed(house) { storage.save(_, :house(house), :lifted) returned _ }
+}
+
 // Builds a town out of children's cube houses.
 type Command =
   | make(drawing: cli.File, Output)  // make a house file from a text drawing

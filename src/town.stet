@@ -151,6 +151,9 @@ pub fn Town.build(entries: [Entry], limit: ColorLimit) -> Town {
   // It can be saved, and read again.
   claim if succeeds { result.is_valid() }
 
+  // Its colors only depend on its houses and its limit.
+  claim if succeeds { result.is_built_with(limit) }
+
   // Every house can be lifted out as it went in.
   claim if succeeds {
     every entry in entries { result.lift(entry.house.builder) == entry.house }

@@ -4,16 +4,90 @@ part of town
 
 // Each of `houses` is a new version or a newcomer.
 pub fn Town.updated(self, houses: [House], plan: Plan, limit: ColorLimit) -> Town {
+  // Everybody keeps their position in the list.
+  claim if succeeds { keep_positions(@lots, result.lots) }
+
+  // No house moves or turns unless the plan names it.
+  claim if succeeds {
+    every i, lot in @lots {
+      if not plan.requests.has(lot.key()) {
+        result.lots[i].corner == lot.corner and result.lots[i].orientation == lot.orientation
+      }
+    }
+  }
+
+  // A house that it names gets just its turns, and only moves if it's given a place.
+  claim if succeeds {
+    every i, lot in result.lots {
+      if plan.requests.get(lot.key()) is some(request) {
+        lot.orientation == request.orientation and match request.place {
+          some(:at(corner)) => lot.corner == corner
+          some(:anywhere) => lot.corner.z == 0
+          none => i >= @lots.size or lot.corner == @lots[i].corner
+        }
+      }
+    }
+  }
+
+  // Every house can be lifted out, in its latest version.
+  claim if succeeds {
+    every house in houses { result.lift(house.builder) == house }
+  }
+
+  claim if succeeds {
+    every lot in @lots {
+      if not has_key(houses, lot.key()) { result.lift(lot.house.builder) == lot.house }
+    }
+  }
+
+  // It has the colors that a build would give it, and can be saved and read again.
+  claim if succeeds { result.is_built_with(limit) }
+
   Town.grow(@entries_with(houses).map(entry => plan.apply(entry)), limit)
 }
 
+pub spec fn Town.is_built_with(self, limit: ColorLimit) -> Bool {
+  @is_valid()
+    and @color_limit == limit
+    and if Palette.fitting(lot_colors(@lots), limit) returns fitted { @palette == fitted }
+}
+
+spec fn keep_positions(before: [Lot], after: [Lot]) -> Bool {
+  before.size <= after.size and every i, lot in before { after[i].key() == lot.key() }
+}
+
+spec fn has_key(houses: [House], key: Text) -> Bool {
+  any house in houses { names.key(house.builder) == key }
+}
+
 pub fn Town.without(self, builder: Str) -> Town {
+  // The other houses stay just as they were.
+  claim if succeeds {
+    result.lots == @lots.filter(lot => lot.key() != names.key(builder))
+  }
+
+  claim if succeeds { result.is_built_with(@color_limit) }
+  claim if @is_valid() { succeeds }
+
   key = names.key(builder)
-  Town.build(@lots.filter(lot => lot.key() != key).map(lot => lot.entry()), @color_limit)
+  proof rest_is_valid(@lots, key)
+  Town.of(@lots.filter(lot => lot.key() != key), @color_limit)
 }
 
 // The town's houses in their latest versions and as they stand, and then the newcomers.
 fn Town.entries_with(self, houses: [House]) -> List<Entry> {
+  claim if succeeds {
+    @lots.size <= result.size and every i, lot in @lots {
+      result[i].placement == lot.entry().placement
+        and names.key(result[i].house.builder) == lot.key()
+        and (result[i].house == lot.house or has_key(houses, lot.key()))
+    }
+  }
+
+  claim if succeeds {
+    every house in houses { result.any(entry => entry.house == house) }
+  }
+
   given = by_key(houses)
   keys = Set.of(@lots.map(lot => lot.key()))
   residents = @lots.map(lot => Entry { ..lot.entry(), house: given.get(lot.key()) else lot.house })
@@ -22,6 +96,14 @@ fn Town.entries_with(self, houses: [House]) -> List<Entry> {
 }
 
 fn by_key(houses: [House]) -> Map<Text, House> {
+  claim if succeeds {
+    every house in houses { result.get(names.key(house.builder)) == house }
+  }
+
+  claim if succeeds {
+    every key, house in result { names.key(house.builder) == key and houses.has(house) }
+  }
+
   var given = Map<Text, House>()
   for house in houses {
     key = names.key(house.builder)
@@ -38,18 +120,58 @@ fn Lot.entry(self) -> Entry {
 
 // Like `Town.build`, but houses with no corner get free places and not streets of their own.
 fn Town.grow(entries: [Entry], limit: ColorLimit) -> Town {
+  claim if succeeds {
+    follow_plan(result.lots, entries) and keep_clear(result.lots, entries)
+  }
+
+  // A house that gets a free place never collides.
+  claim if fails :collisions(_) { not avoid_collisions(entries) }
+  claim if have_own_builders(entries) and avoid_collisions(entries) {
+    succeeds or fails :no_room(_)
+  }
+
+  claim if succeeds { result.is_built_with(limit) }
+  claim if succeeds {
+    every entry in entries { result.lift(entry.house.builder) == entry.house }
+  }
+
   lots = place_freely(entries)
-  Town.build(lots.map(lot => lot.entry()), limit)
+  proof only_plans_collide(lots, entries)
+  Town.of(lots, limit)
+}
+
+fn Town.of(lots: [Lot], limit: ColorLimit) -> Town {
+  claim succeeds == (have_own_names(lots) and has_no_overlap(scene_of(lots)))
+  claim if fails :collisions(_) { not has_no_overlap(scene_of(lots)) }
+  claim if succeeds { result.lots == lots and result.is_built_with(limit) }
+
+  claim if succeeds {
+    every lot in lots { result.lift(lot.house.builder) == lot.house }
+  }
+
+  entries = lots.map(lot => lot.entry())
+  proof only_plans_collide(lots, entries)
+  Town.build(entries, limit)
 }
 
 fn place_freely(entries: [Entry]) -> List<Lot> {
+  claim if succeeds { follow_plan(result, entries) and keep_clear(result, entries) }
+  claim if fails { fails :no_room(_) }
+
   // A house has a box once it's standing.
   var boxes = entries.map(entry => entry.planned_bounds()), lots = List<Lot>()
   for at, Entry { house, placement } in entries {
+    invariant lots.size == at and every i in 0..at { lots[i].follows(entries[i]) }
+    invariant are_boxes_of(boxes, lots, entries)
+    invariant are_boxes_clear(boxes, entries)
+
     corner = placement.corner else {
       size = placed_bounds(house, placement.orientation, origin).size()
-      free = free_places.find(size, boxes.filter_map(box => box))
-      boxes[at] = placed_bounds(house, placement.orientation, free)
+      free = free_places.find(size, boxes.filter_map(standing => standing))
+      box = placed_bounds(house, placement.orientation, free)
+      proof shapes.box_after_putting_down(house.shape(), placement.orientation, spot_of(free))
+      proof shapes.box_after_putting_down(house.shape(), placement.orientation, spot_of(origin))
+      boxes[at] = box
       SavedPoint.of(free) else fail Refusal.no_room(house.builder)
     }
 
@@ -60,5 +182,14 @@ fn place_freely(entries: [Entry]) -> List<Lot> {
 }
 
 fn Entry.planned_bounds(self) -> Bounds? {
-  placed_bounds(@house, @placement.orientation, try @placement.corner)
+  claim if @placement.corner is some(corner) {
+    is_box_of(result, self, corner)
+  } else {
+    result is none
+  }
+
+  corner = try @placement.corner
+  bounds = placed_bounds(@house, @placement.orientation, corner)
+  proof measures(self, bounds)
+  bounds
 }

@@ -45,6 +45,20 @@ spec fn leave_streets(lots: [Lot], entries: [Entry]) -> Bool {
   }
 }
 
+// The same, whichever side the other house is on.
+spec fn keep_clear(lots: [Lot], entries: [Entry]) -> Bool {
+  lots.size == entries.size and every i in 0..lots.size {
+    every j in 0..lots.size {
+      if entries[i].is_unplaced() and i != j {
+        lots[i].corner.x >= lots[j].corner.x + entries[j].width() + 2
+          or lots[j].corner.x >= lots[i].corner.x + entries[i].width() + 2
+          or lots[i].corner.y >= lots[j].corner.y + entries[j].depth() + 2
+          or lots[j].corner.y >= lots[i].corner.y + entries[i].depth() + 2
+      }
+    }
+  }
+}
+
 // The cells that the plan asks for.
 spec fn Entry.planned_shape(self) -> [Spot] {
   corner = @placement.corner else return []

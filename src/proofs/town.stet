@@ -1,4 +1,4 @@
-// Why the houses on the streets never collide.
+// Why the houses on the streets and in free places never collide.
 part of town
 
 // How many houses before this one need a plot.
@@ -120,7 +120,7 @@ proof fn stays_on_lot(lot: Lot, entry: Entry) {
 }
 
 proof fn collide_as_planned(lots: [Lot], entries: [Entry], i: Int, j: Int) {
-  require follow_plan(lots, entries), leave_streets(lots, entries), 0 <= j < i < lots.size
+  require follow_plan(lots, entries), keep_clear(lots, entries), 0 <= j < i < lots.size
   claim share_a_spot(lots[j].shape(), lots[i].shape())
     == share_a_spot(entries[j].planned_shape(), entries[i].planned_shape())
 
@@ -130,7 +130,7 @@ proof fn collide_as_planned(lots: [Lot], entries: [Entry], i: Int, j: Int) {
 }
 
 proof fn only_plans_collide(lots: [Lot], entries: [Entry]) {
-  require follow_plan(lots, entries), leave_streets(lots, entries)
+  require follow_plan(lots, entries), keep_clear(lots, entries)
   claim has_no_overlap(scene_of(lots)) == avoid_collisions(entries)
 
   overlap_in_scene(lots)
@@ -159,4 +159,63 @@ spec fn is_within_reach(entries: [Entry], sizes: [Point], taken: Bounds?) -> Boo
     and -(1 << 31) <= area.low.y
     and streets.reach(sizes) <= total_length(entries)
     and area.high.y + streets.reach(sizes) <= 1_000_000_000 + total_length(entries)
+}
+
+spec fn is_box_of(bounds: Bounds?, entry: Entry, corner: Point) -> Bool {
+  bounds is some(box)
+    and box.low == corner
+    and box.high.x == corner.x + entry.width() - 1
+    and box.high.y == corner.y + entry.depth() - 1
+}
+
+// The houses that have a lot or an `at` have their boxes, and the others have none yet.
+spec fn are_boxes_of(boxes: [Bounds?], lots: [Lot], entries: [Entry]) -> Bool {
+  boxes.size == entries.size and every i in 0..entries.size {
+    if i < lots.size {
+      is_box_of(boxes[i], entries[i], lots[i].corner)
+    } else if entries[i].placement.corner is some(corner) {
+      is_box_of(boxes[i], entries[i], corner)
+    } else {
+      boxes[i] is none
+    }
+  }
+}
+
+spec fn are_boxes_clear(boxes: [Bounds?], entries: [Entry]) -> Bool {
+  boxes.size == entries.size and every i in 0..boxes.size {
+    every j in 0..boxes.size {
+      if entries[i].is_unplaced() and i != j and boxes[i] is some(a) and boxes[j] is some(b) {
+        streets.is_across_street(a, b) or streets.is_across_street(b, a)
+      }
+    }
+  }
+}
+
+spec fn are_neighbors(a: Lot, b: Lot) -> Bool {
+  a.key() != b.key() and not share_a_spot(a.shape(), b.shape())
+}
+
+spec fn get_along(lots: [Lot]) -> Bool {
+  every i in 0..lots.size {
+    lots[i].house.is_valid() and every j in 0..i { are_neighbors(lots[j], lots[i]) }
+  }
+}
+
+proof fn rest_get_along(lots: [Lot], key: Text) {
+  require get_along(lots)
+  claim get_along(lots.filter(lot => lot.key() != key))
+
+  if lots.size > 0 { rest_get_along(lots[..lots.size - 1], key) }
+}
+
+proof fn rest_is_valid(lots: [Lot], key: Text) {
+  spec rest = lots.filter(lot => lot.key() != key)
+
+  claim if have_own_names(lots) and has_no_overlap(scene_of(lots)) {
+    have_own_names(rest) and has_no_overlap(scene_of(rest))
+  }
+
+  overlap_in_scene(lots)
+  overlap_in_scene(rest)
+  if get_along(lots) { rest_get_along(lots, key) }
 }
