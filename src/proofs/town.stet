@@ -215,7 +215,6 @@ proof fn rest_is_valid(lots: [Lot], key: Text) {
     have_own_names(rest) and has_no_overlap(scene_of(rest))
   }
 
-  overlap_in_scene(lots)
   overlap_in_scene(rest)
   if get_along(lots) { rest_get_along(lots, key) }
 }
