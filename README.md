@@ -1,5 +1,5 @@
 # town
-Builds one town out of children's cube houses. It places the houses, finds collisions, and merges similar colors until they fit one palette. Any house can be lifted out of the town again.
+Builds one town out of children's cube houses. It places the houses, finds collisions, and merges similar colors until they fit one palette. The town can grow from week to week, and any house can be lifted out of it again.
 
 Build it with `stet build`, which writes tmp/main. Then, from this folder:
 
@@ -12,11 +12,39 @@ Build it with `stet build`, which writes tmp/main. Then, from this folder:
     ./town lift our.town Väinö -o lifted
     cmp lifted vaino.house             # the very same file
 
-`make` only replaces a house with the same name, `build` a town and `draw` a picture. `lift` never replaces a house that differs, since it may be newer. The exit code is 1 if something was refused, and 2 for a wrong command line or a file that can't be read or written. Houses and towns are binary files, whose layout is in src/model_file.stet.
+`make` only replaces a house with the same name, `build` a town and `draw` a picture. `lift` and `remove` never replace a house that differs, since it may be newer. The exit code is 1 if something was refused, and 2 for a wrong command line or a file that can't be read or written. Houses and towns are binary files, whose layout is in src/model_file.stet.
 
-A town may have the only copy of a house, so `build` only replaces one if it's given a house for every name in it, whatever their case. Otherwise it says whose houses would be lost, and leaves the town as it was. The houses may have changed, and so may their order, the plan and `--colors`, and newcomers may join. To leave a house out on purpose, build to another file, or remove the old town first.
+A town may have the only copy of a house, so `build` only replaces one if it's given a house for every name in it, whatever their case. Otherwise it says whose houses would be lost, and leaves the town as it was. The houses may have changed, and so may their order, the plan and `--colors`, and newcomers may join. To leave a house out on purpose, use `remove`, or build to another file.
 
-One name means one child. The program can't tell a namesake's house from a new version, so `make` and `build` take it for a new version, and replace the other child's house. Two children with one name should use different ones, such as "Aino K." and "Aino M.".
+One name means one child. The program can't tell a namesake's house from a new version, so `make`, `build` and `update` take it for a new version, and replace the other child's house. Two children with one name should use different ones, such as "Aino K." and "Aino M.".
+
+## A club's week
+A new build may move every house. `update` and `remove` change a town in its own file, and leave the other houses where they are. To go on from above:
+
+    # Monday: Onni joins, and gets a free place.
+    printf 'house Onni\ncolor G green\n| GG\n' > onni.txt
+    ./town make onni.txt -o onni.house
+    ./town update our.town onni.house
+
+    # Tuesday: he adds a floor. The new version stands where the old one did.
+    printf 'house Onni\ncolor G green\n| GG GG\n' > onni.txt
+    ./town make onni.txt -o onni.house
+    ./town update our.town onni.house
+
+    # Wednesday: Helmi turns her house and asks for a new place, and the town gets more colors.
+    printf 'house Helmi\nturn z 90\nanywhere\n' > wednesday.txt
+    ./town update our.town --plan wednesday.txt --colors 20
+
+    # Friday: Eino leaves, and takes his house along.
+    ./town remove our.town Eino -o eino.left
+
+Both commands print the whole new town, and a refusal leaves it as it was. Runs that change one town at the same time take turns, so two children who join at once both get in.
+
+- A newcomer joins the end of the town's list. A new version keeps its house's corner, turns and position in the list. If it grows into a neighbor it's refused, so give it an `at` or `anywhere`.
+- The plan may name any house in the town, or a newcomer. That house gets just the turns and mirrors that are written there, so repeat those that it should keep. Without `at` or `anywhere` it keeps its corner.
+- Newcomers with no `at`, and houses with `anywhere`, get free places last, in the list's order. A free place is on the ground, and no farther west or north than the houses that are standing. Seen from above, it has two empty columns or rows between it and each of them. The house takes the one that fits in the smallest square from the town's north-west corner, then the northmost, then the westmost.
+- A town remembers its `--colors` until `update --colors` or a new build changes it. Its colors are always those that `build` would give the same houses, so merged colors come back once they fit.
+- `remove` saves the house as `lift` does, and only then takes it out. The last house can't be removed.
 
 ## Drawing a house
 
@@ -59,7 +87,7 @@ Turns and mirrors happen in the order that they're written, and on the spot: the
       turn z 90
       at 10 0 0
 
-`at` is the bottom north-west corner of the box around the house. Houses without one, or all of them if there's no `--plan`, line up along streets south of the rest. A house may reach over another, but if two want the same cell, each collision is listed and no town is written.
+`at` is the bottom north-west corner of the box around the house. In `build`, houses without one, or all of them if there's no `--plan`, line up along streets south of the rest. A line that says `anywhere` takes the place of `at`, and asks `update` for a free place. In `build` it's the same as no `at`. A house may reach over another, but if two want the same cell, each collision is listed and no town is written.
 
 A town has up to 256 colors, or as few as 2 with `--colors`. If the cubes have more, the two most similar are merged into the one with more cubes, until they fit. Each cube then gets the closest color that's left, glass for glass and solid for solid.
 
@@ -72,17 +100,26 @@ A town has up to 256 colors, or as few as 2 with `--colors`. If the cubes have m
 
 **Which towns are built**
 - A collision is only reported if a house's own parts, or two houses with an `at`, want the same cell. Houses on the streets never collide.
-- Houses that don't collide and have different names always make a town, if there's room on the grid. That's proved when they all have an `at`, or when no `at` is over a billion cells east or south, and their widths, depths and streets add up to a billion cells at most.
+- In `build`, houses that don't collide and have different names always make a town, if there's room on the grid. That's proved when they all have an `at`, or when no `at` is over a billion cells east or south, and their widths, depths and streets add up to a billion cells at most.
+
+**Changing a town**
+- In an update, no house moves or turns unless the plan names it, and each keeps its position in the list. One that's named gets just the plan's turns. It moves to its `at`, and keeps its corner if it has neither that nor `anywhere`.
+- After an update, each house that was given lifts out as it was given, and each other house as it was before.
+- A house that gets a free place stands on the ground, with two empty columns or rows between it and every other house, and is never the cause of a collision.
+- Among the houses that it's told are standing, the search finds the best free place: the smallest square, then the northmost, then the westmost.
+- Taking a house out leaves every other house just as it was, and never makes a town that would be refused.
+- A changed town has the palette that `build` gives the same houses with the same limit.
 
 **Colors**
-- A town has no more colors than were allowed. Each is a color that some child gave a cube.
+- A town never has more colors than its limit, whether it was built, changed or read from a file. Each is a color that some child gave a cube.
 - Glass stays glass, and solid stays solid. No color changes if they all fit.
 - If they don't fit, the palette is filled with different colors, and each cube gets the closest of them, glass for glass and solid for solid.
 
 **Files**
 - Each house lifts out of its town unchanged.
 - Whatever house or town a command saves, its bytes are accepted when they're read again, and give the same house or town.
-- The check that's made before a house or a town replaces a town only passes if every name that could be lifted from the old file can be lifted from the new one. It always passes a newly built town that has all the old one's names.
+- The check that's made before a house or a town replaces a town only passes if every name that could be lifted from the old file can be lifted from the new one, apart from the very house that `remove` is taking out. It always passes a built or updated town that has all the old one's names.
+- `remove` only saves the town once its call to save that house has succeeded.
 
 **Where the proofs stop.** They start from the parts and placements that were read from a drawing or a plan, and end at a list of cubes or a file's bytes. They're about calls that finish, so that the program never crashes is only tested. src/shapes.stet, src/house_shape.stet and src/town_shape.stet say what they mean by a shape and its place.
 
@@ -94,5 +131,6 @@ A town has up to 256 colors, or as few as 2 with `--colors`. If the cubes have m
 - The picture. Generated scenes are compared with what lines of sight would meet. No test opens it in a browser.
 - Which colors are kept, and the measure of how close two colors are, against a slow model.
 - The order of the houses on the streets, and which names count as the same.
-- Getting the bytes to the disk and back: that each save checks the file that it replaces, which other files may be replaced, saving through crashes or beside another run, refusing damaged files, and reading the first version's files.
+- In an update, the order of the newcomers, which houses are standing when each free place is sought, and when it's refused for a repeated name or the grid's edge. Generated series of updates and removals are compared with a slow model that tries every cell.
+- Getting the bytes to the disk and back: that each save checks the file that it replaces, which other files may be replaced, saving through crashes or beside another run, that runs on one town take turns, refusing damaged files, and reading the first version's files with the right color limit.
 - The reports and messages, including who is named in a collision or as about to be lost.
