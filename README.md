@@ -95,7 +95,7 @@ A town has up to 256 colors, or as few as 2 with `--colors`. If the cubes have m
 **Where the cubes go**
 - Turning, mirroring or moving a shape never bends it or puts two of its cubes in one cell, whatever its width.
 - Each block of a house ends up where its part, and then each part around that, carries it. Parts turn on the spot, at any depth.
-- A house in a town has the shape that its child built, turned as planned, with its corner at its `at`. Without an `at` it stands on the ground, with at least two empty cells between it and every other house.
+- A house in a town has the shape that its child built, turned as planned, with its corner at its `at`. If it's built without an `at`, it stands on the ground, with at least two empty cells between it and every other house.
 - A town that's built has one cube for each cube of each house.
 
 **Which towns are built**
