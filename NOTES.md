@@ -1,7 +1,7 @@
 # Notes
 
 ## Open questions about the spec
-None.
+- What should happen if the kept colors fill the limit and are all solid, but some cubes are glass, or the other way around? The ticket only words the refusal of more kept colors than the limit. Any town would break rule 3, 15 or 16, so for now it's refused too, as in "2 colors are kept, but the town may only have 2, and its glass cubes need one too".
 
 ## Rules that must always hold
 1. Turning or mirroring never loses a cube, even in a model with an even width.
@@ -12,13 +12,16 @@ None.
 6. Any child's house can be lifted out of the town just as it went in, with the child's own colors.
 7. A house or a town that was saved can be read again.
 8. A house in the town has the shape that its child built, and stands at its `at`.
-9. Given houses and a plan that can be read, `build` only refuses a town for a repeated name, a real collision, a street past the edge of the grid, or because it would replace a town with a house whose name wasn't given. Houses with no `at` never collide.
+9. Given houses and a plan that can be read, `build` only refuses a town for a repeated name, a real collision, a street past the edge of the grid, kept colors that don't fit, or because it would replace a town with a house whose name wasn't given. Houses with no `at` never collide.
 10. If a house could be lifted from a town file before a `build`, a house of that name can be lifted from it afterwards, whether the build succeeded or not.
 11. A build that gives a house for every name in the old town is never refused on account of that town, and saves just what it would save to a new file.
 12. Drawings that exist keep their shapes, so a part turns within the box around its cubes, and not within its drawn grid.
 13. In `update` and `remove`, no house moves or turns unless the plan names it, and a house that gets a free place never collides.
 14. Every house, in its latest version, can be lifted from the town or is in the file that `remove` saved, even after a crash or simultaneous runs.
 15. A town never has more colors than its limit.
+16. In a town that's saved, a cube of a kept color has just that color.
+17. A town with no kept colors gets the same colors as it did before colors could be kept.
+18. A town's colors are always those that `build` would give the same houses, limit and kept colors.
 
 ## Other rules
 - A house has at least one cube. A part may have none.
@@ -38,5 +41,7 @@ None.
 - If a house's best free place has its corner past the edge of the grid, the update is refused. It doesn't get the next best place.
 - `build` doesn't take over the color limit of the town that it replaces. Without `--colors`, the limit is 256 again.
 - A town that was saved before towns had a limit has its number of colors as its limit if any were merged, and otherwise 256.
+- The refusal of kept colors only counts those that some cube has. A town that also has a repeated name, a collision or a house past the edge of the grid gets only that other message.
+- `build` takes `--keep none` too, and keeps nothing. `none` is written in small letters, and a second `--keep none` is a wrong command line, like any other `--keep` beside it.
 - `remove` names the last house in the town's spelling, and refuses it before it looks at the output file.
 - A `remove` that's cut short may leave the house both in its file and in the town. Running it again finishes the job.
