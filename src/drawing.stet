@@ -1,6 +1,5 @@
 // Reads the text in which a child draws a house. README.md describes its lines.
-import colors
-import ./color { Color, Colors, Material, max_colors }
+import ./color { Color, Colors, max_colors }
 import ./house { Block, House, Part }
 import ./lines { Line, Mistake }
 import ./space { Point }
@@ -72,14 +71,6 @@ fn Reader.add_color(edit self, line: Line) {
   [letter, _, ..] =
     line.words else fail line.mistake("expected a letter and a color, as in: color w #aaddff glass")
 
-  // A color such as rgb(255, 0, 0) has several words.
-  rest = line.words[1..].join(" ")
-  (shade, material) = match rest.cut_last(' ') {
-    (before, some("glass")) => (before, Material.glass)
-    (before, some("solid")) => (before, Material.solid)
-    else => (rest[..], Material.solid)
-  }
-
   if letter.char_count() != 1 or letter == "." {
     fail line.mistake("a color's letter has to be one character, and not a dot")
   }
@@ -89,13 +80,9 @@ fn Reader.add_color(edit self, line: Line) {
     fail line.mistake("a palette only holds {max_colors} colors")
   }
 
-  rgb = colors.parse(shade) else fail line.mistake("{shade} isn't a color like red or #ff0000")
-  if rgb.alpha() != 255 {
-    fail line.mistake("to see through a color, write glass after it")
-  }
-
+  color = Color.parse(line.words[1..]) catch e { fail line.mistake("{e}") }
   @letters[letter] = u8(@palette.size)
-  @palette.push(Color { red: rgb.red(), green: rgb.green(), blue: rgb.blue(), material })
+  @palette.push(color)
 }
 
 // A row has a word for each layer, from the bottom one up.
