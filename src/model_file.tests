@@ -63,6 +63,21 @@ test "an old town's limit is its number of colors if any were merged, and otherw
   expect town.palette.colors.size == colors and town.color_limit == limit
 }
 
+// The second version, which couldn't keep colors, built this from examples/ with --colors 6.
+const second_town: [u8] = embed "golden/examples.town"
+
+test "a town of the second version still reads, and its houses get the same colors today" {
+  :town(town) = decode(second_town) else panic("it's a town")
+  entries = town.lots.map(lot => {
+    Entry {
+      house: lot.house,
+      placement: Placement { orientation: lot.orientation, corner: lot.corner },
+    }
+  })
+
+  expect town.palette.slots.size == 20 and town == Town.build(entries, 6)
+}
+
 test "a town keeps its limit, even if its colors don't reach it" (limit: ColorLimit) {
   file = encode(:town(Town.build([Entry { house: sample_house() }], limit)))
   expect decode(file) is :town(town) and town.color_limit == limit
