@@ -1,6 +1,6 @@
 // Fits everybody's colors into one palette.
 import bytes { Bytes }
-import ./color { Color, Colors, difference, max_colors }
+import ./color { Color, Colors, Material, difference, max_colors }
 
 // With two colors there's always room for one solid and one glass.
 pub type ColorLimit = Int where 2 <= it <= max_colors
@@ -33,30 +33,62 @@ pub spec fn is_closest(chosen: Color, color: Color, colors: [Color]) -> Bool {
   }
 }
 
-// `wanted` has the color of each cube.
-pub fn Palette.fitting(wanted: [Color], limit: ColorLimit) -> Palette {
-  // It fits, and no more colors are merged than have to be.
-  claim result.colors.size == min(without_repeats(wanted).size, limit)
-  claim result.colors.all_distinct(color => color)
-  claim every color in wanted { result.slots.has(color) }
+// The kept colors don't fit. `count` is how many of them the cubes have.
+pub type Overfull =
+  | too_many_kept(count: Size, limit: ColorLimit)
+  | no_room_for(Material, limit: ColorLimit)
 
-  // Each cube gets the closest color that's left, so a color that was kept doesn't change.
-  claim every color, slot in result.slots { is_closest(result.colors[slot], color, result.colors) }
-  claim every color in result.colors { result.get(color) == color }
+pub Overfull is Shown {
+  fn text(self) -> Text {
+    match self {
+      :too_many_kept(count, limit) => "{count} colors are kept, but the town may only have {limit}"
+      :no_room_for(material, limit) => "{limit} colors are kept, but the town may only have {limit}"
+        + ", and its {material.name} cubes need one too"
+    }
+  }
+}
+
+// `wanted` has the color of each cube. Those that are in `kept` don't change.
+pub fn Palette.fitting(wanted: [Color], limit: ColorLimit, kept: [Color] = []) -> Palette {
+  // It fits, and no more colors are merged than have to be.
+  claim if succeeds {
+    result.colors.size == min(without_repeats(wanted).size, limit)
+  }
+
+  claim if succeeds { result.colors.all_distinct(color => color) }
+  claim if succeeds {
+    every color in wanted { result.slots.has(color) }
+  }
+
+  // Each cube gets the closest color that's left, so a color that's left doesn't change.
+  claim if succeeds {
+    every color, slot in result.slots { is_closest(result.colors[slot], color, result.colors) }
+  }
+
+  claim if succeeds {
+    every color in result.colors { result.get(color) == color }
+  }
 
   // No color is made up.
-  claim every color in result.colors { wanted.has(color) }
+  claim if succeeds {
+    every color in result.colors { wanted.has(color) }
+  }
+
+  // Only kept colors can keep it from fitting.
+  claim if kept.is_empty() { succeeds }
 
   // No color changes if they all fit.
   claim if without_repeats(wanted).size <= limit {
-    every color in wanted { result.get(color) == color }
+    succeeds and every color in wanted { result.get(color) == color }
   }
 
   counts = count_cubes(wanted)
-  colors = merge_similar(counts, limit).keys()
+  kept_set = Set.of(kept)
+  check_room(counts.keys(), limit, kept_set)
+  colors = merge_similar(counts, limit, kept_set).keys()
   var slots = Map<Color, u8>()
   for color, _ in counts {
-    // A color that was kept stands for itself.
+    // A color that's left stands for itself.
     invariant every done, slot in slots {
       slot < colors.size and (colors[slot] == done or not colors.has(done))
     }
@@ -78,6 +110,19 @@ fn count_cubes(wanted: [Color]) -> Map<Color, Int> {
   proof pigeonhole(counts.keys(), color => color, without_repeats(wanted))
   proof pigeonhole(without_repeats(wanted), color => color, counts.keys())
   counts
+}
+
+// Each kept color needs a place, and so does a material that has none of them.
+fn check_room(colors: [Color], limit: ColorLimit, kept: Set<Color>) {
+  used = colors.filter(color => kept.has(color))
+  if used.size > limit { fail Overfull.too_many_kept(used.size, limit) }
+  if used.size < limit { return }
+
+  for color in colors {
+    if not used.any(other => other.material == color.material) {
+      fail Overfull.no_room_for(color.material, limit)
+    }
+  }
 }
 
 // The position of the most similar color of the same material.
@@ -102,24 +147,33 @@ fn Pair.rank(self) -> (Int, Int, Int) {
 
 fn merges_before(a: Pair, b: Pair) -> Bool { a.rank() < b.rank() }
 
-// Merges the most similar pair until the colors fit. The one with more cubes takes over the
-// other's.
-fn merge_similar(take counts: Map<Color, Int>, limit: ColorLimit) -> Map<Color, Int> {
+// Merges the most similar pair until the colors fit. A kept color, or else the one with more cubes,
+// takes over the other's.
+fn merge_similar(
+  take counts: Map<Color, Int>,
+  limit: ColorLimit,
+  kept: Set<Color>,
+) -> Map<Color, Int> {
   claim result.size == min((old counts).size, limit)
   claim if (old counts).size <= limit { identical(result, old counts) }
   claim every color, _ in result { (old counts).has(color) }
 
   // The queue has each color's best pair. Colors only ever leave, so a pair that has lost its
   // second color ranks no later than its replacement, and needn't be replaced until it comes up.
+  // A kept color is only ever a pair's second, so two of them never make a pair.
   var queue = Heap<Pair>()
-  for color, _ in counts { queue_best_pair(edit queue, counts, color) }
+  for color, _ in counts {
+    if not kept.has(color) { queue_best_pair(edit queue, counts, color) }
+  }
 
   while counts.size > limit {
-    Pair { first, second } = queue.pop(merges_before) else panic("two of three share a material")
+    Pair { first, second } =
+      queue.pop(merges_before) else panic("there's room for the colors that can't merge")
     if counts.get(first) is some(first_count) and counts.get(second) is some(second_count) {
-      keeps_first = (first_count, first.code()) > (second_count, second.code())
-      counts[if keeps_first { first } else { second }] = first_count + second_count
-      _ = counts.swap_remove(if keeps_first { second } else { first })
+      first_stays =
+        not kept.has(second) and (first_count, first.code()) > (second_count, second.code())
+      counts[if first_stays { first } else { second }] = first_count + second_count
+      _ = counts.swap_remove(if first_stays { second } else { first })
     }
 
     if counts.has(first) { queue_best_pair(edit queue, counts, first) }

@@ -19,8 +19,8 @@ pub fn town_summary(town: Town) -> Text {
   }
 
   wanted = town.palette.slots.size
-  kept = town.palette.colors.size
-  outcome = if kept == wanted { "none changed" } else { "merged into {kept}" }
+  left = town.palette.colors.size
+  outcome = if left == wanted { "none changed" } else { "merged into {left}" }
   text + "{wanted.with_noun("color", "colors")}, {outcome}\n"
 }
 
