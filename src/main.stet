@@ -84,7 +84,7 @@ fn update(file: cli.File, house_files: [cli.File], options: UpdateOptions) -> Te
   builders = before.lots.map(lot => lot.house.builder) + houses.map(house => house.builder)
   layout = read_plan(options.plan, builders)
   limit = options.colors else before.color_limit
-  town = before.updated(houses, layout, limit) catch e { fail refused("{e}") }
+  town = before.updated(houses, layout, limit, before.kept_colors) catch e { fail refused("{e}") }
   storage.save(file, :town(town), :just_made)
   report.town_summary(town)
 }

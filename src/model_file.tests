@@ -20,7 +20,8 @@ fn sample_house() -> House {
 }
 
 fn sample_town() -> Town {
-  Town.build([row_house("Eino", [solid(9, 9, 9)]), sample_house()].map(house => Entry { house }), 2)
+  houses = [row_house("Eino", [solid(9, 9, 9)]), sample_house()]
+  Town.build(houses.map(house => Entry { house }), 2, [solid(1, 2, 3), glass(0, 0, 0)])
 }
 
 test "a house and a town read back" {
@@ -83,6 +84,17 @@ test "a town keeps its limit, even if its colors don't reach it" (limit: ColorLi
   expect decode(file) is :town(town) and town.color_limit == limit
 }
 
+test "old towns have no kept colors" {
+  expect decode(each(old_town, old_unmerged_town, second_town)) is :town(town)
+    and town.kept_colors.is_empty()
+}
+
+test "a town may keep more colors than a palette holds, and they read back in order" {
+  kept = List.filled_by(300, i => glass(u8(i % 7), u8(i / 7), 0))
+  file = encode(:town(Town.build([Entry { house: sample_house() }], 2, kept)))
+  expect decode(file) is :town(town) and town.kept_colors == kept
+}
+
 test "a file that's cut short or changed anywhere is refused" {
   file = encode(:town(sample_town()))
   for at in 0..file.size {
@@ -116,6 +128,7 @@ test "a town that's forged with a good checksum is refused, or keeps the rules" 
       :town(town) = model else panic("one byte can't make a house of a town")
       expect Set.of(town.cubes().map(cube => cube.cell)).size == town.cubes().size
       expect town.palette.colors.size <= town.color_limit
+      expect town.kept_colors.all(color => (town.palette.get(color) else color) == color)
       expect town.lots.all(lot => town.lift(lot.house.builder) == lot.house)
       expect town.palette.slots.all(
         (color, _) => town.palette.get(color)?.material == color.material

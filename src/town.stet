@@ -29,9 +29,15 @@ pub type Town {
   pub readonly palette: Palette,
   pub readonly lots: List<Lot>,
   pub readonly color_limit: ColorLimit,
+  pub readonly kept_colors: List<Color> = [],
 }
   // A town never has more colors than its limit.
   claim @palette.colors.size <= @color_limit
+
+  // A kept color never becomes another.
+  claim every color in @kept_colors {
+    if @palette.slots.get(color) is some(slot) { @palette.colors[slot] == color }
+  }
 
 pub Town is Bytes {
   version = 2
@@ -95,7 +101,7 @@ pub spec fn chosen_colors(entries: [Entry]) -> [Color] {
   entries.flat_map(entry => entry.house.block_colors())
 }
 
-pub fn Town.build(entries: [Entry], limit: ColorLimit) -> Town {
+pub fn Town.build(entries: [Entry], limit: ColorLimit, kept: [Color] = []) -> Town {
   spec chosen = chosen_colors(entries)
 
   // No cube is lost, and none overwrites another.
@@ -151,8 +157,8 @@ pub fn Town.build(entries: [Entry], limit: ColorLimit) -> Town {
   // It can be saved, and read again.
   claim if succeeds { result.is_valid() }
 
-  // Its colors only depend on its houses and its limit.
-  claim if succeeds { result.is_built_with(limit) }
+  // Its colors only depend on its houses, its limit and its kept colors.
+  claim if succeeds { result.is_built_with(limit, kept) }
 
   // Every house can be lifted out as it went in.
   claim if succeeds {
@@ -166,7 +172,12 @@ pub fn Town.build(entries: [Entry], limit: ColorLimit) -> Town {
   check_collisions(cubes, lots)
   wanted = cubes.map(cube => cube.color)
   prove wanted == chosen by { same_houses_have_same_colors(lots, entries) }
-  Town { palette: Palette.fitting(wanted, limit), lots, color_limit: limit }
+  Town {
+    palette: Palette.fitting(wanted, limit, kept),
+    lots,
+    color_limit: limit,
+    kept_colors: copy kept,
+  }
 }
 
 proof fn same_houses_have_same_colors(lots: [Lot], entries: [Entry]) {

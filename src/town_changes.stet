@@ -3,7 +3,7 @@
 part of town
 
 // Each of `houses` is a new version or a newcomer.
-pub fn Town.updated(self, houses: [House], plan: Plan, limit: ColorLimit) -> Town {
+pub fn Town.updated(self, houses: [House], plan: Plan, limit: ColorLimit, kept: [Color]) -> Town {
   // Everybody keeps their position in the list.
   claim if succeeds { keep_positions(@lots, result.lots) }
 
@@ -41,15 +41,16 @@ pub fn Town.updated(self, houses: [House], plan: Plan, limit: ColorLimit) -> Tow
   }
 
   // It has the colors that a build would give it, and can be saved and read again.
-  claim if succeeds { result.is_built_with(limit) }
+  claim if succeeds { result.is_built_with(limit, kept) }
 
-  Town.grow(@entries_with(houses).map(entry => plan.apply(entry)), limit)
+  Town.grow(@entries_with(houses).map(entry => plan.apply(entry)), limit, kept)
 }
 
-pub spec fn Town.is_built_with(self, limit: ColorLimit) -> Bool {
+pub spec fn Town.is_built_with(self, limit: ColorLimit, kept: [Color]) -> Bool {
   @is_valid()
     and @color_limit == limit
-    and if Palette.fitting(lot_colors(@lots), limit) returns fitted { @palette == fitted }
+    and @kept_colors == kept
+    and if Palette.fitting(lot_colors(@lots), limit, kept) returns fitted { @palette == fitted }
 }
 
 spec fn keep_positions(before: [Lot], after: [Lot]) -> Bool {
@@ -66,12 +67,12 @@ pub fn Town.without(self, builder: Str) -> Town {
     result.lots == @lots.filter(lot => lot.key() != names.key(builder))
   }
 
-  claim if succeeds { result.is_built_with(@color_limit) }
+  claim if succeeds { result.is_built_with(@color_limit, @kept_colors) }
   claim if @is_valid() { succeeds }
 
   key = names.key(builder)
   proof rest_is_valid(@lots, key)
-  Town.of(@lots.filter(lot => lot.key() != key), @color_limit)
+  Town.of(@lots.filter(lot => lot.key() != key), @color_limit, @kept_colors)
 }
 
 // The town's houses in their latest versions and as they stand, and then the newcomers.
@@ -119,7 +120,7 @@ fn Lot.entry(self) -> Entry {
 }
 
 // Like `Town.build`, but houses with no corner get free places and not streets of their own.
-fn Town.grow(entries: [Entry], limit: ColorLimit) -> Town {
+fn Town.grow(entries: [Entry], limit: ColorLimit, kept: [Color]) -> Town {
   claim if succeeds {
     follow_plan(result.lots, entries) and keep_clear(result.lots, entries)
   }
@@ -130,20 +131,20 @@ fn Town.grow(entries: [Entry], limit: ColorLimit) -> Town {
     succeeds or fails :no_room(_)
   }
 
-  claim if succeeds { result.is_built_with(limit) }
+  claim if succeeds { result.is_built_with(limit, kept) }
   claim if succeeds {
     every entry in entries { result.lift(entry.house.builder) == entry.house }
   }
 
   lots = place_freely(entries)
   proof only_plans_collide(lots, entries)
-  Town.of(lots, limit)
+  Town.of(lots, limit, kept)
 }
 
-fn Town.of(lots: [Lot], limit: ColorLimit) -> Town {
+fn Town.of(lots: [Lot], limit: ColorLimit, kept: [Color]) -> Town {
   claim succeeds == (have_own_names(lots) and has_no_overlap(scene_of(lots)))
   claim if fails :collisions(_) { not has_no_overlap(scene_of(lots)) }
-  claim if succeeds { result.lots == lots and result.is_built_with(limit) }
+  claim if succeeds { result.lots == lots and result.is_built_with(limit, kept) }
 
   claim if succeeds {
     every lot in lots { result.lift(lot.house.builder) == lot.house }
@@ -151,7 +152,7 @@ fn Town.of(lots: [Lot], limit: ColorLimit) -> Town {
 
   entries = lots.map(lot => lot.entry())
   proof only_plans_collide(lots, entries)
-  Town.build(entries, limit)
+  Town.build(entries, limit, kept)
 }
 
 fn place_freely(entries: [Entry]) -> List<Lot> {
