@@ -6,6 +6,7 @@ import ./color { max_colors }
 import ./drawing
 import ./failure { refused }
 import ./house { House }
+import ./keeps { Keeps }
 import ./model_file
 import ./names { Name }
 import ./palette { ColorLimit }
@@ -39,11 +40,13 @@ data BuildOptions {
   out: cli.File,                    // the town file to write
   plan: cli.File?,                  // a text that says where houses stand
   colors: ColorLimit = max_colors,  // how many colors the town may have
+  keep: Keeps,                      // a color that must stay as it is
 }
 
 data UpdateOptions {
   plan: cli.File?,      // a text that says which houses move or turn
   colors: ColorLimit?,  // how many colors the town may have from now on
+  keep: Keeps,          // a color that must stay as it is, in place of the town's list, or none
 }
 
 data Output {
@@ -51,8 +54,8 @@ data Output {
 }
 
 Command is cli.Cli
-BuildOptions is cli.Cli { out as "-o --out FILE" }
-UpdateOptions is cli.Cli
+BuildOptions is cli.Cli { out as "-o --out FILE", keep as "--keep COLOR" }
+UpdateOptions is cli.Cli { keep as "--keep COLOR" }
 Output is cli.Cli { out as "-o --out FILE" }
 
 fn make(file: cli.File, out: cli.File) -> Text {
@@ -72,7 +75,8 @@ fn build(files: [cli.File], options: BuildOptions) -> Text {
   houses = files.map(file => storage.load_house(file))
   layout = read_plan(options.plan, houses.map(house => house.builder))
   entries = houses.map(house => layout.apply(Entry { house }))
-  town = Town.build(entries, options.colors) catch e { fail refused("{e}") }
+  kept = keeps.colors_of(options.keep)
+  town = Town.build(entries, options.colors, kept) catch e { fail refused("{e}") }
   storage.save_built(options.out, town)
   report.town_summary(town)
 }
@@ -84,7 +88,13 @@ fn update(file: cli.File, house_files: [cli.File], options: UpdateOptions) -> Te
   builders = before.lots.map(lot => lot.house.builder) + houses.map(house => house.builder)
   layout = read_plan(options.plan, builders)
   limit = options.colors else before.color_limit
-  town = before.updated(houses, layout, limit, before.kept_colors) catch e { fail refused("{e}") }
+  kept = if options.keep.is_empty() {
+    copy before.kept_colors
+  } else {
+    keeps.colors_of(options.keep)
+  }
+
+  town = before.updated(houses, layout, limit, kept) catch e { fail refused("{e}") }
   storage.save(file, :town(town), :just_made)
   report.town_summary(town)
 }
@@ -118,7 +128,8 @@ fn lift(file: cli.File, name: Str, out: cli.File) -> Text {
 fn show(file: cli.File) -> Text {
   match storage.load(file) {
     :house(house) => report.house_summary(house)
-    :town(town) => report.town_summary(town) + report.color_changes(town.palette)
+    :town(town) =>
+      report.town_summary(town) + report.color_changes(town.palette) + report.kept_colors(town)
   }
 }
 

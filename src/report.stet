@@ -33,6 +33,8 @@ pub fn color_changes(palette: Palette) -> Text {
   text
 }
 
+pub fn kept_colors(town: Town) -> Text { town.kept_colors.map(color => "keeps {color}\n").join("") }
+
 fn cube_count(house: House) -> Text {
   house.parts.sum(part => part.blocks.size).with_noun("cube", "cubes")
 }
