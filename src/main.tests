@@ -499,6 +499,15 @@ test "an update and another run on its town take effect one after the other" wit
   })
 }
 
+test "a newcomer doesn't undo the kept colors that another run gives meanwhile" with scenarios {
+  (join, keep) = ("update our.town vaino.house", "update our.town --keep '#be0a00'")
+  is_newcomer_paused = each(true, false)
+  with_houses(() => {
+    expect run_command("build aino.house --colors 3 -o our.town").exit_code == 0
+    if is_newcomer_paused { check_concurrent(join, keep) } else { check_concurrent(keep, join) }
+  })
+}
+
 test "whatever fails, an update is made whole or not at all" with scenarios {
   with_houses(() => {
     expect run_command("build aino.house -o our.town").exit_code == 0
@@ -910,10 +919,16 @@ data Wish { pupil: Pupil, steps: Steps, place: WishedPlace }
 type Steps = List<Step> where it.size <= 2
 type WishedPlace = same | anywhere | at(SmallPoint)
 
-type Week = update(cabins: Cabins, wishes: Wishes, colors: FewColors?) | remove(Pupil)
+type Week =
+  | update(cabins: Cabins, wishes: Wishes, colors: FewColors?, keep: Favorites?)
+  | remove(Pupil)
+
 type Cabins = List<Cabin> where it.size <= 3
 type Wishes = List<Wish> where it.size <= 3
 type FewColors = Int where 2 <= it <= 6
+
+// Each chooses a kept color among the year's shades, whether or not it's in the town yet.
+type Favorites = List<u8> where it.size <= 5
 type Year = List<Week> where it.size <= 6
 
 // A slow model of a house in a town.
@@ -996,9 +1011,24 @@ fn standing(town: [Resident]) -> List<Resident> {
   town.filter(resident => resident.corner is not none)
 }
 
+fn keep_options(shades: [u8]) -> Text {
+  if shades.is_empty() { return " --keep none" }
+  shades.map(shade => " --keep '#{Int(shade).hex(6)}'").join("")
+}
+
+fn shades_of(cabins: [Cabin]) -> List<u8> {
+  cabins.flat_map(cabin => [cabin.shades.0, cabin.shades.1])
+}
+
+// Whether the cubes have no more kept colors than the limit. They're all solid.
+fn has_room(town: [Resident], limit: Int, kept: [u8]) -> Bool {
+  Set.of(shades_of(town.map(resident => resident.cabin))).count(shade => kept.has(shade)) <= limit
+}
+
 // Builds the model's town from scratch, as fresh.town, with an `at` for every house.
-fn build_afresh(town: [Resident], limit: Int) -> CommandResult {
-  var command = "build --colors {limit} --plan plan.txt -o fresh.town", text = ""
+fn build_afresh(town: [Resident], limit: Int, kept: [u8]) -> CommandResult {
+  var command = "build --colors {limit} --plan plan.txt -o fresh.town{keep_options(kept)}"
+  var text = ""
   for resident in town {
     command.add(" {resident.cabin.make()}")
     text.add("house {resident.cabin.name()}\n{step_lines(resident.steps)}")
@@ -1014,18 +1044,28 @@ test "a town that changes is the one that hands would build afresh" (first: Cabi
     with scenarios {
   scenarios.run(main, autostart: false, () => {
     var town: List<Resident> = [Resident { cabin: first, corner: origin }], limit = 3
+    var kept = List<u8>(), shades = shades_of([first])
+    for week in year {
+      if week is :update(cabins, _, _, _) { shades.append(shades_of(cabins)) }
+    }
+
     expect run_command("build {first.make()} --colors 3 -o our.town").exit_code == 0
     for week in year {
       before = read_file_bytes("our.town")
       var command = "", expected: List<Resident>? = none, new_limit = limit
-      var leaver: Cabin? = none
+      var new_kept = copy kept, leaver: Cabin? = none
       match week {
-        :update(cabins, wishes, colors) => {
+        :update(cabins, wishes, colors, keep) => {
           write_file("wishes.txt", wishes.map(wish => wish.lines()).join(""))
           command = "update our.town --plan wishes.txt"
           for cabin in cabins { command.add(" {cabin.make()}") }
           if colors is some(count) { command.add(" --colors {count}") }
           new_limit = colors else limit
+          if keep is some(favorites) {
+            new_kept = favorites.map(favorite => shades[favorite % shades.size])
+            command.add(keep_options(new_kept))
+          }
+
           expected = update_by_hand(town, cabins, wishes)
         }
         :remove(pupil) => {
@@ -1042,11 +1082,12 @@ test "a town that changes is the one that hands would build afresh" (first: Cabi
       outcome = run_command(command)
       expect read_file_bytes("left.house")
         == if leaver is some(cabin) { read_file_bytes(cabin.make()) } else { some([]) }
-      if expected is some(changed) {
-        expect outcome.exit_code == 0 and outcome == build_afresh(changed, new_limit)
+      if expected is some(changed) and has_room(changed, new_limit, new_kept) {
+        expect outcome.exit_code == 0 and outcome == build_afresh(changed, new_limit, new_kept)
         expect read_file_bytes("our.town") == read_file_bytes("fresh.town")
         town = changed
         limit = new_limit
+        kept = new_kept
       } else {
         expect outcome.exit_code == 1 and outcome.stdout == ""
         expect read_file_bytes("our.town") == before

@@ -53,3 +53,23 @@ cmp left "$count.house"
 test "$(tail -n 1 out | tr -d ,)" = "$((count * 256 - 256)) colors merged into 256"
 "$PROGRAM" update our.town left > out
 "$PROGRAM" show our.town | grep -v ' at ' | sort | cmp - colors
+
+# The first child's colors are kept, and fill the palette. One more is too many.
+set -- $("$PROGRAM" build 1.house --colors 2 -o one.town > out && "$PROGRAM" show one.town |
+  awk '/became/ { print $1, $2; print $4, $5 }' | sort -u)
+for _ in $(seq 256); do
+  set -- "$@" --keep "$1 $2"
+  shift 2
+done
+"$PROGRAM" update our.town "$@" > out
+"$PROGRAM" show our.town > out
+sed -n 's/^keeps //p' out | sort > kept
+test "$(wc -l < kept)" -eq 256
+test "$(grep -c ' became ' out)" -eq $((count * 256 - 256))
+test -z "$(sed -n 's/ became .*//p' out | sort | comm -12 - kept)"
+
+status=0
+"$PROGRAM" update our.town "$@" --keep "$(sed -n 's/ became .*//p' out | head -n 1)" 2> refusals ||
+  status=$?
+test "$status" -eq 1
+test "$(cat refusals)" = "town: 257 colors are kept, but the town may only have 256"
