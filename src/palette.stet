@@ -1,4 +1,6 @@
 // Fits everybody's colors into one palette.
+part proofs/palette
+
 import bytes { Bytes }
 import ./color { Color, Colors, Material, difference, max_colors }
 
@@ -31,6 +33,31 @@ pub spec fn is_closest(chosen: Color, color: Color, colors: [Color]) -> Bool {
   every other in colors {
     if other.material == color.material { difference(color, chosen) <= difference(color, other) }
   }
+}
+
+// Whether `colors` has each kept color that's wanted, and something of each wanted material.
+pub spec fn serves(colors: [Color], wanted: [Color], kept: [Color]) -> Bool {
+  every color in wanted {
+    if kept.has(color) {
+      colors.has(color)
+    } else {
+      any other in colors { other.material == color.material }
+    }
+  }
+}
+
+// Whether any palette at all would do, however it was chosen.
+pub spec fn can_fit(wanted: [Color], limit: Int, kept: [Color]) -> Bool {
+  any colors: List<Color> { colors.size <= limit and serves(colors, wanted, kept) }
+}
+
+// With no kept colors, one solid and one glass would always do.
+pub proof fn fits_if_none_is_kept(wanted: [Color], limit: ColorLimit) {
+  claim can_fit(wanted, limit, [])
+
+  spec black = Color { red: 0, green: 0, blue: 0, material: :solid }
+  spec both: List<Color> = [black, Color { ..black, material: :glass }]
+  prove serves(both, wanted, [])
 }
 
 // The kept colors don't fit. `count` is how many of them the cubes have.
@@ -74,7 +101,15 @@ pub fn Palette.fitting(wanted: [Color], limit: ColorLimit, kept: [Color] = []) -
     every color in result.colors { wanted.has(color) }
   }
 
-  // Only kept colors can keep it from fitting.
+  // A kept color doesn't change.
+  claim if succeeds {
+    every color in kept {
+      if result.slots.has(color) { result.get(color) == color }
+    }
+  }
+
+  // It's only refused if no palette would do, which takes kept colors.
+  claim succeeds == can_fit(wanted, limit, kept)
   claim if kept.is_empty() { succeeds }
 
   // No color changes if they all fit.
@@ -83,19 +118,20 @@ pub fn Palette.fitting(wanted: [Color], limit: ColorLimit, kept: [Color] = []) -
   }
 
   counts = count_cubes(wanted)
-  kept_set = Set.of(kept)
-  check_room(counts.keys(), limit, kept_set)
-  colors = merge_similar(counts, limit, kept_set).keys()
+  proof fewer_colors_fit(counts.keys(), wanted, limit, kept)
+  check_room(counts.keys(), limit, kept)
+  colors = merge_similar(counts, limit, Set.of(kept)).keys()
   var slots = Map<Color, u8>()
   for color, _ in counts {
     // A color that's left stands for itself.
     invariant every done, slot in slots {
-      slot < colors.size and (colors[slot] == done or not colors.has(done))
+      counts.has(done) and slot < colors.size and (colors[slot] == done or not colors.has(done))
     }
 
     slots[color] = u8(closest(colors, color) else panic("merging keeps a color of each material"))
   }
 
+  prove serves(colors, wanted, kept)
   Palette { colors, slots }
 }
 
@@ -113,8 +149,14 @@ fn count_cubes(wanted: [Color]) -> Map<Color, Int> {
 }
 
 // Each kept color needs a place, and so does a material that has none of them.
-fn check_room(colors: [Color], limit: ColorLimit, kept: Set<Color>) {
-  used = colors.filter(color => kept.has(color))
+fn check_room(colors: [Color], limit: ColorLimit, kept: [Color]) {
+  proved require colors.all_distinct(color => color)
+  claim if fails { not can_fit(colors, limit, kept) }
+  claim if kept.is_empty() or colors.size <= limit { succeeds }
+
+  kept_set = Set.of(kept)
+  used = colors.filter(color => kept_set.has(color))
+  proof kept_take_places(used, colors, limit, kept)
   if used.size > limit { fail Overfull.too_many_kept(used.size, limit) }
   if used.size < limit { return }
 
@@ -157,16 +199,22 @@ fn merge_similar(
   claim result.size == min((old counts).size, limit)
   claim if (old counts).size <= limit { identical(result, old counts) }
   claim every color, _ in result { (old counts).has(color) }
+  claim every color in kept { result.has(color) == (old counts).has(color) }
 
   // The queue has each color's best pair. Colors only ever leave, so a pair that has lost its
   // second color ranks no later than its replacement, and needn't be replaced until it comes up.
   // A kept color is only ever a pair's second, so two of them never make a pair.
   var queue = Heap<Pair>()
   for color, _ in counts {
+    invariant every pair in queue.items() { not kept.has(pair.first) }
+
     if not kept.has(color) { queue_best_pair(edit queue, counts, color) }
   }
 
   while counts.size > limit {
+    invariant every pair in queue.items() { not kept.has(pair.first) }
+    invariant every color in kept { counts.has(color) == (old counts).has(color) }
+
     Pair { first, second } =
       queue.pop(merges_before) else panic("there's room for the colors that can't merge")
     if counts.get(first) is some(first_count) and counts.get(second) is some(second_count) {
@@ -183,6 +231,8 @@ fn merge_similar(
 }
 
 fn queue_best_pair(edit queue: Heap<Pair>, counts: Map<Color, Int>, first: Color) {
+  claim every pair in queue.items() { pair.first == first or (old queue).items().has(pair) }
+
   var best: Pair? = none, best_rank = (Int.max_value(), 0, 0)
   for second, _ in counts {
     pair = Pair { first, second }

@@ -8,7 +8,7 @@ import ./free_places
 import ./house { House }
 import ./motion { Motion, Orientation, upright }
 import ./names { Name }
-import ./palette { ColorLimit, Palette, is_closest, without_repeats }
+import ./palette { ColorLimit, Palette, can_fit, is_closest, without_repeats }
 import ./plan { Plan }
 import ./shapes {
   Spot, are_congruent, corner_of, has_no_overlap, is_box_around, length, put_down, share_a_spot,
@@ -117,9 +117,11 @@ pub fn Town.build(entries: [Entry], limit: ColorLimit, kept: [Color] = []) -> To
   claim if fails :collisions(_) { not avoid_collisions(entries) }
   claim if succeeds { avoid_collisions(entries) }
 
-  // Houses with their own names are accepted, unless they collide or run off the grid.
+  // Houses with their own names are accepted, unless they collide, run off the grid or have kept
+  // colors that no palette could hold.
   claim if have_room(entries) {
-    succeeds == (have_own_builders(entries) and avoid_collisions(entries))
+    succeeds
+      == (have_own_builders(entries) and avoid_collisions(entries) and can_fit(chosen, limit, kept))
   }
 
   // The colors fit the palette.
@@ -152,6 +154,13 @@ pub fn Town.build(entries: [Entry], limit: ColorLimit, kept: [Color] = []) -> To
   // No color changes if they all fit.
   claim if succeeds and without_repeats(chosen).size <= limit {
     every i, cube in result.cubes() { cube.color == chosen[i] }
+  }
+
+  // A cube of a kept color has just that color.
+  claim if succeeds {
+    every i, cube in result.cubes() {
+      if kept.has(chosen[i]) { cube.color == chosen[i] }
+    }
   }
 
   // It can be saved, and read again.
@@ -210,6 +219,11 @@ pub fn Town.check(self) {
 pub fn Town.cubes(self) -> List<Cube> {
   claim result.map(cube => spot_of(cube.cell)) == scene_of(@lots)
   claim every cube in result { @palette.colors.has(cube.color) }
+
+  // A cube of a kept color has just that color.
+  claim every i, color in lot_colors(@lots) {
+    if @kept_colors.has(color) { result[i].color == color }
+  }
 
   placed_cubes(@lots).map(cube => {
     Cube { ..cube, color: @palette.get(cube.color) else panic("each cube's color has a slot") }

@@ -72,6 +72,7 @@ pub fn Town.without(self, builder: Str) -> Town {
 
   key = names.key(builder)
   proof rest_is_valid(@lots, key)
+  proof rest_fits(self, key)
   Town.of(@lots.filter(lot => lot.key() != key), @color_limit, @kept_colors)
 }
 
@@ -127,7 +128,9 @@ fn Town.grow(entries: [Entry], limit: ColorLimit, kept: [Color]) -> Town {
 
   // A house that gets a free place never collides.
   claim if fails :collisions(_) { not avoid_collisions(entries) }
-  claim if have_own_builders(entries) and avoid_collisions(entries) {
+  claim if have_own_builders(entries)
+      and avoid_collisions(entries)
+      and can_fit(chosen_colors(entries), limit, kept) {
     succeeds or fails :no_room(_)
   }
 
@@ -138,11 +141,15 @@ fn Town.grow(entries: [Entry], limit: ColorLimit, kept: [Color]) -> Town {
 
   lots = place_freely(entries)
   proof only_plans_collide(lots, entries)
+  proof same_houses_have_same_colors(lots, entries)
   Town.of(lots, limit, kept)
 }
 
 fn Town.of(lots: [Lot], limit: ColorLimit, kept: [Color]) -> Town {
-  claim succeeds == (have_own_names(lots) and has_no_overlap(scene_of(lots)))
+  claim succeeds
+    == (have_own_names(lots)
+      and has_no_overlap(scene_of(lots))
+      and can_fit(lot_colors(lots), limit, kept))
   claim if fails :collisions(_) { not has_no_overlap(scene_of(lots)) }
   claim if succeeds { result.lots == lots and result.is_built_with(limit, kept) }
 

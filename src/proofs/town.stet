@@ -218,3 +218,23 @@ proof fn rest_is_valid(lots: [Lot], key: Text) {
   overlap_in_scene(rest)
   if get_along(lots) { rest_get_along(lots, key) }
 }
+
+proof fn rest_has_no_new_color(lots: [Lot], key: Text) {
+  claim every color in lot_colors(lots.filter(lot => lot.key() != key)) {
+    lot_colors(lots).has(color)
+  }
+
+  if lots.size > 0 { rest_has_no_new_color(lots[..lots.size - 1], key) }
+}
+
+// The town's own palette would still do, once a house has left.
+proof fn rest_fits(town: Town, key: Text) {
+  spec wanted = lot_colors(town.lots.filter(lot => lot.key() != key))
+
+  claim if town.is_valid() { can_fit(wanted, town.color_limit, town.kept_colors) }
+
+  rest_has_no_new_color(town.lots, key)
+  prove if town.is_valid() {
+    palette.serves(town.palette.colors, wanted, town.kept_colors)
+  }
+}
