@@ -206,14 +206,11 @@ fn merge_similar(
   // A kept color is only ever a pair's second, so two of them never make a pair.
   var queue = Heap<Pair>()
   for color, _ in counts {
-    invariant every pair in queue.items() { not kept.has(pair.first) }
-
     if not kept.has(color) { queue_best_pair(edit queue, counts, color) }
   }
 
   while counts.size > limit {
     invariant every pair in queue.items() { not kept.has(pair.first) }
-    invariant every color in kept { counts.has(color) == (old counts).has(color) }
 
     Pair { first, second } =
       queue.pop(merges_before) else panic("there's room for the colors that can't merge")

@@ -215,6 +215,7 @@ proof fn rest_is_valid(lots: [Lot], key: Text) {
     have_own_names(rest) and has_no_overlap(scene_of(rest))
   }
 
+  // A town is valid if each pair of its houses gets along, and a removal makes no new pair.
   overlap_in_scene(rest)
   if get_along(lots) { rest_get_along(lots, key) }
 }
