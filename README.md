@@ -7,14 +7,14 @@ Build it with `stet build`, which writes tmp/main. Then, from this folder:
     cp main town
     for child in aino eino helmi vaino; do ./town make ../examples/$child.txt -o $child.house; done
     ./town build *.house --plan ../examples/plan.txt --colors 16 -o our.town
-    ./town show our.town               # the houses, and the colors that changed
+    ./town show our.town               # the houses, and the colors that changed or are kept
     ./town draw our.town -o our.svg    # a picture to open in a browser
     ./town lift our.town Väinö -o lifted
     cmp lifted vaino.house             # the very same file
 
 `make` only replaces a house with the same name, `build` a town and `draw` a picture. `lift` and `remove` never replace a house that differs, since it may be newer. The exit code is 1 if something was refused, and 2 for a wrong command line or a file that can't be read or written. Houses and towns are binary files, whose layout is in src/model_file.stet.
 
-A town may have the only copy of a house, so `build` only replaces one if it's given a house for every name in it, whatever their case. Otherwise it says whose houses would be lost, and leaves the town as it was. The houses may have changed, and so may their order, the plan and `--colors`, and newcomers may join. To leave a house out on purpose, use `remove`, or build to another file.
+A town may have the only copy of a house, so `build` only replaces one if it's given a house for every name in it, whatever their case. Otherwise it says whose houses would be lost, and leaves the town as it was. The houses may have changed, and so may their order, the plan, `--colors` and `--keep`, and newcomers may join. To leave a house out on purpose, use `remove`, or build to another file.
 
 One name means one child. The program can't tell a namesake's house from a new version, so `make`, `build` and `update` take it for a new version, and replace the other child's house. Two children with one name should use different ones, such as "Aino K." and "Aino M.".
 
@@ -43,8 +43,24 @@ Both commands print the whole new town, and a refusal leaves it as it was. Runs 
 - A newcomer joins the end of the town's list. A new version keeps its house's corner, turns and position in the list. If it grows into a neighbor it's refused, so give it an `at` or `anywhere`.
 - The plan may name any house in the town, or a newcomer. That house gets just the turns and mirrors that are written there, so repeat those that it should keep. Without `at` or `anywhere` it keeps its corner.
 - Newcomers with no `at`, and houses with `anywhere`, get free places last, in the list's order. A free place is on the ground, and no farther west or north than the houses that are standing. Seen from above, it has two empty columns or rows between it and each of them. The house takes the one that fits in the smallest square from the town's north-west corner, then the northmost, then the westmost.
-- A town remembers its `--colors` until `update --colors` or a new build changes it. Its colors are always those that `build` would give the same houses, so merged colors come back once they fit.
+- A town remembers its `--colors` until `update --colors` or a new build changes it. Its colors are always those that `build` would give the same houses, limit and kept colors, so merged colors come back once they fit.
 - `remove` saves the house as `lift` does, and only then takes it out. The last house can't be removed.
+
+## Saving a door
+With only six colors, Aino's brown door vanishes into her red wall. To save it, keep its color and the wall's:
+
+    ./town build aino.house eino.house helmi.house vaino.house --colors 6 -o small.town
+    ./town show small.town    # says "#6b4226 solid became #b5342a solid"
+    ./town update small.town --keep "#6b4226" --keep "#b5342a"
+    ./town show small.town    # ends with "keeps #6b4226 solid" and "keeps #b5342a solid"
+
+It takes both. If only the door's color were kept, the wall would turn brown instead.
+
+`build` and `update` take `--keep` any number of times. A color is written as in a drawing, such as `--keep red` or `--keep "#aaddff glass"`, with quotes if it has a `#` or a space.
+
+- A cube of a kept color always has just that color, and other cubes may be given it too. A kept color that no cube has takes no place in the palette until a house brings it.
+- A town remembers its kept colors through `update` and `remove`. An `update` with `--keep` replaces the whole list, and `--keep none` by itself empties it. `build` keeps only the colors that it's given.
+- A town is refused if its cubes have more kept colors than its limit. So is one whose kept colors fill the limit and leave no place for its glass, or for its solid cubes.
 
 ## Drawing a house
 
@@ -89,7 +105,7 @@ Turns and mirrors happen in the order that they're written, and on the spot: the
 
 `at` is the bottom north-west corner of the box around the house. In `build`, houses without one, or all of them if there's no `--plan`, line up along streets south of the rest. A line that says `anywhere` takes the place of `at`, and asks `update` for a free place. In `build` it's the same as no `at`. A house may reach over another, but if two want the same cell, each collision is listed and no town is written.
 
-A town has up to 256 colors, or as few as 2 with `--colors`. If the cubes have more, the two most similar are merged into the one with more cubes, until they fit. Each cube then gets the closest color that's left, glass for glass and solid for solid.
+A town has up to 256 colors, or as few as 2 with `--colors`. If the cubes have more, the two most similar are merged into the one with more cubes, until they fit. Two kept colors are never merged, and in any other pair a kept color is the one that stays. Each cube then gets the closest color that's left, glass for glass and solid for solid.
 
 ## What's proved
 **Where the cubes go**
@@ -100,20 +116,22 @@ A town has up to 256 colors, or as few as 2 with `--colors`. If the cubes have m
 
 **Which towns are built**
 - A collision is only reported if a house's own parts, or two houses with an `at`, want the same cell. Houses on the streets never collide.
-- In `build`, houses that don't collide and have different names always make a town, if there's room on the grid. That's proved when they all have an `at`, or when no `at` is over a billion cells east or south, and their widths, depths and streets add up to a billion cells at most.
+- In `build`, houses that don't collide and have different names always make a town, if there's room on the grid and their kept colors fit. That's proved when they all have an `at`, or when no `at` is over a billion cells east or south, and their widths, depths and streets add up to a billion cells at most.
 
 **Changing a town**
 - In an update, no house moves or turns unless the plan names it, and each keeps its position in the list. One that's named gets just the plan's turns. It moves to its `at`, and keeps its corner if it has neither that nor `anywhere`.
 - After an update, each house that was given lifts out as it was given, and each other house as it was before.
 - A house that gets a free place stands on the ground, with two empty columns or rows between it and every other house, and is never the cause of a collision.
 - Among the houses that it's told are standing, the search finds the best free place: the smallest square, then the northmost, then the westmost.
-- Taking a house out leaves every other house just as it was, and never makes a town that would be refused.
-- A changed town has the palette that `build` gives the same houses with the same limit.
+- Taking a house out leaves every other house and the list of kept colors just as they were, and never makes a town that would be refused.
+- A changed town has the palette that `build` gives the same houses with the same limit and kept colors.
 
 **Colors**
 - A town never has more colors than its limit, whether it was built, changed or read from a file. Each is a color that some child gave a cube.
 - Glass stays glass, and solid stays solid. No color changes if they all fit.
 - If they don't fit, the palette is filled with different colors, and each cube gets the closest of them, glass for glass and solid for solid.
+- A cube of a kept color has just that color, whether its town was built, changed or read from a file.
+- Kept colors are only refused if no palette within the limit could have each one that the cubes use, and a color for their glass and for their solid cubes. That never happens if none is kept, or if all the colors fit.
 
 **Files**
 - Each house lifts out of its town unchanged.
@@ -126,11 +144,11 @@ A town has up to 256 colors, or as few as 2 with `--colors`. If the cubes have m
 **Checked on every run:** that no cube overwrites another and that the houses' names differ, whenever a house or a town is made or read, and that a town from a file has a color for each cube. These checks are proved to refuse just what breaks those rules.
 
 **Only tested**
-- That each command passes on what it was given, such as `--colors`, and saves the answer that it got.
+- That each command passes on what it was given, such as `--colors` and `--keep`, and saves the answer that it got. That includes reading a `--keep`, and that an `update` without one passes on the town's own list.
 - Reading drawings and plans, including which way each `turn` and `mirror` goes. Generated houses with nested parts go through `make`, `build`, `lift` and `draw`, and are compared with a slow model that turns each cube by hand.
 - The picture. Generated scenes are compared with what lines of sight would meet. No test opens it in a browser.
-- Which colors are kept, and the measure of how close two colors are, against a slow model.
+- Which pairs are merged and which color stays, with kept colors or without, and the measure of how close two colors are, against a slow model. That a town with no kept colors gets the colors that it always did is also tested on towns that earlier versions saved.
 - The order of the houses on the streets, and which names count as the same.
 - In an update, the order of the newcomers, which houses are standing when each free place is sought, and when it's refused for a repeated name or the grid's edge. Generated series of updates and removals are compared with a slow model that tries every cell.
-- Getting the bytes to the disk and back: that each save checks the file that it replaces, which other files may be replaced, saving through crashes or beside another run, that runs on one town take turns, refusing damaged files, and reading the first version's files with the right color limit.
+- Getting the bytes to the disk and back: that each save checks the file that it replaces, which other files may be replaced, saving through crashes or beside another run, that runs on one town take turns, refusing damaged files, and reading earlier versions' files with the right color limit and no kept colors.
 - The reports and messages, including who is named in a collision or as about to be lost.

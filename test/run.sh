@@ -17,6 +17,14 @@ grep -qx '439 cubes drawn' out
 "$PROGRAM" lift our.town Väinö -o lifted
 cmp lifted vaino.house
 
+# Aino's door vanishes into her wall, or the wall into the door, unless both colors are kept.
+"$PROGRAM" build *.house --colors 6 -o small.town > out
+"$PROGRAM" show small.town | grep -qx '#6b4226 solid became #b5342a solid'
+"$PROGRAM" update --keep '#6b4226' small.town > out
+"$PROGRAM" show small.town | grep -qx '#b5342a solid became #6b4226 solid'
+"$PROGRAM" update small.town --keep '#6b4226' --keep '#b5342a' > out
+test "$("$PROGRAM" show small.town | grep -c -e '^#6b4226' -e '^#b5342a')" -eq 0
+
 # Eight builds at once each bring a newcomer. The first to save wins, and the rest would lose that
 # newcomer's house.
 for n in $(seq 8); do
