@@ -115,40 +115,42 @@ A town has up to 256 colors, or as few as 2 with `--colors`. If the cubes have m
 - A town that's built has one cube for each cube of each house.
 
 **Which towns are built**
-- A collision is only reported if a house's own parts, or two houses with an `at`, want the same cell. Houses on the streets never collide.
+- `build` only reports a collision if a house's own parts, or two houses with an `at`, want the same cell. Houses on the streets never collide.
 - In `build`, houses that don't collide and have different names always make a town, if there's room on the grid and their kept colors fit. That's proved when they all have an `at`, or when no `at` is over a billion cells east or south, and their widths, depths and streets add up to a billion cells at most.
 
 **Changing a town**
 - In an update, no house moves or turns unless the plan names it, and each keeps its position in the list. One that's named gets just the plan's turns. It moves to its `at`, and keeps its corner if it has neither that nor `anywhere`.
 - After an update, each house that was given lifts out as it was given, and each other house as it was before.
 - A house that gets a free place stands on the ground, with two empty columns or rows between it and every other house, and is never the cause of a collision.
-- Among the houses that it's told are standing, the search finds the best free place: the smallest square, then the northmost, then the westmost.
-- Taking a house out leaves every other house and the list of kept colors just as they were, and never makes a town that would be refused.
-- A changed town has the palette that `build` gives the same houses with the same limit and kept colors.
+- The search for a free place finds the best one: the smallest square, then the northmost, then the westmost. How `update` uses that search is only tested.
+- Taking a house out moves, turns or loses no other house, keeps the limit and the kept colors, and never makes a town that would be refused. The colors are merged afresh, so other houses may look different.
+- A changed town has the palette that `build` gives the same houses, in the same order, with the same limit and kept colors.
 
 **Colors**
-- A town never has more colors than its limit, whether it was built, changed or read from a file. Each is a color that some child gave a cube.
+
+These hold for every town that's built or changed.
+- A town never has more colors than its limit. Each is a color that some child gave a cube.
 - Glass stays glass, and solid stays solid. No color changes if they all fit.
 - If they don't fit, the palette is filled with different colors, and each cube gets the closest of them, glass for glass and solid for solid.
-- A cube of a kept color has just that color, whether its town was built, changed or read from a file.
-- Kept colors are only refused if no palette within the limit could have each one that the cubes use, and a color for their glass and for their solid cubes. That never happens if none is kept, or if all the colors fit.
+- A cube of a kept color has just that color.
+- Merging only refuses kept colors if the limit is too small. There has to be a place for each kept color that a cube has, and at least one for each material in use, glass or solid. So it never refuses if none is kept, or if all the colors fit.
 
 **Files**
 - Each house lifts out of its town unchanged.
 - Whatever house or town a command saves, its bytes are accepted when they're read again, and give the same house or town.
-- The check that's made before a house or a town replaces a town only passes if every name that could be lifted from the old file can be lifted from the new one, apart from the very house that `remove` is taking out. It always passes a built or updated town that has all the old one's names.
-- `remove` only saves the town once its call to save that house has succeeded.
+- The check that guards a town's file only lets it be replaced if every child who had a house in it still has one, apart from the one that `remove` is taking out. It never refuses a built or updated town that has them all.
+- `remove` only saves the town after it has saved the house that's leaving.
 
 **Where the proofs stop.** They start from the parts and placements that were read from a drawing or a plan, and end at a list of cubes or a file's bytes. They're about calls that finish, so that the program never crashes is only tested. src/shapes.stet, src/house_shape.stet and src/town_shape.stet say what they mean by a shape and its place.
 
-**Checked on every run:** that no cube overwrites another and that the houses' names differ, whenever a house or a town is made or read, and that a town from a file has a color for each cube. These checks are proved to refuse just what breaks those rules.
+**Checked on every run:** that no cube overwrites another and that the houses' names differ, whenever a house or a town is made or read, and that a town from a file has a color for each cube. These checks are proved to refuse just what breaks those rules. A town from a file is also refused if it has more colors than its limit, or changes a kept color.
 
 **Only tested**
 - That each command passes on what it was given, such as `--colors` and `--keep`, and saves the answer that it got. That includes reading a `--keep`, and that an `update` without one passes on the town's own list.
 - Reading drawings and plans, including which way each `turn` and `mirror` goes. Generated houses with nested parts go through `make`, `build`, `lift` and `draw`, and are compared with a slow model that turns each cube by hand.
 - The picture. Generated scenes are compared with what lines of sight would meet. No test opens it in a browser.
-- Which pairs are merged and which color stays, with kept colors or without, and the measure of how close two colors are, against a slow model. That a town with no kept colors gets the colors that it always did is also tested on towns that earlier versions saved.
+- Which pairs are merged and which color stays, with kept colors or without, and the measure of how close two colors are, against a slow model. Also that the order of the houses never changes a color. That a town with no kept colors gets the colors that it always did is also tested on towns that earlier versions saved.
 - The order of the houses on the streets, and which names count as the same.
-- In an update, the order of the newcomers, which houses are standing when each free place is sought, and when it's refused for a repeated name or the grid's edge. Generated series of updates and removals are compared with a slow model that tries every cell.
+- In an update, that newcomers with no `at` and houses with `anywhere` get the best free places, and in which order. Also that an update is never refused without cause, whether for a name, a collision, the grid's edge or its kept colors. Generated series of updates and removals are compared with a slow model that tries every cell.
 - Getting the bytes to the disk and back: that each save checks the file that it replaces, which other files may be replaced, saving through crashes or beside another run, that runs on one town take turns, refusing damaged files, and reading earlier versions' files with the right color limit and no kept colors.
 - The reports and messages, including who is named in a collision or as about to be lost.
