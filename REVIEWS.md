@@ -30,3 +30,36 @@ Three slips were planted in copies of the project. Each passed `stet prove`, and
 - Ties between pairs of colors don't go by the colors' values, so the order of the houses can matter.
 
 README.md now lists these three jobs as only tested. It also no longer says that `remove` leaves the other houses "just as they were", since their colors in the town can change.
+
+## 2027-01-09, at 189e445 (a second look, where the first review didn't go)
+**One bug was found. It loses a house, but only with unlucky timing.**
+
+### Bug: `update` overwrites a town that was replaced while it ran
+**Input.** Make old.house (`house Aino`, `color R red`, `| R`), new.house (the same with `| RRRR`) and any eino.house. The empty plan from a pipe just keeps the update running for a second.
+
+    town build old.house eino.house -o our.town
+    town build new.house eino.house -o newer.town
+    (sleep 1; mv newer.town our.town) | town update our.town --plan /dev/stdin
+
+**The right answer.** Aino still has her 4 cubes afterwards, whether the update is refused or is made on the newer town. She would if the `mv` came wholly before or after it. A town may have the only copy of a house, and rule 14 in NOTES.md says that each house's latest version can be lifted. `remove` does refuse when this happens to it, with exit 1.
+
+**What it did.** It exits with 0 and no warning, and `show` says "Aino: 1 cube". The newer town is gone.
+- The same happens with `cp`, as when someone brings the town from another computer.
+- It also happens with `rm our.town; town build new.house eino.house -o our.town` in place of the `mv`. Both runs exit with 0 and the build is undone, though README.md says that runs on one town take turns.
+- It needs no pipe. In a town of 101 houses and about 25,600 colors, `update our.town eino.house` took 4.5 s, and a `mv` after 1 s was lost. With the four example houses an update takes about 2 ms, so a small club would rarely meet it. It was only seen when another program replaced or removed the file.
+
+### What else was tried, on the built program
+- All five commands that save, with a kill or a disk error injected at each file call, in 2,583 runs. No file was left half written, no house was lost, and running the command again always finished the job.
+- 987 pairs of builds, updates and removals, with the first held up at each open, lock, sync and rename, over a town, an empty file, no file and a dangling link. Each pair gave what one of its two orders gives. A run that waited two minutes for its turn finished, and removals aimed at each other's towns didn't hang.
+- 400 pictures with glass and solid cubes, parsed as XML and compared with lines of sight at 40,000 points, including sides and what shows through glass. The example town looks right when its polygons are painted. No browser was used.
+- 10,000 garbled drawings and 10,000 garbled plans, and about 60 odd names, colors and numbers. None caused a crash, and each garbled drawing that was accepted lifted out unchanged.
+- Options in odd orders and forms, file names of 255 bytes or not in UTF-8, and closed or full standard streams.
+- Parts nested 200,000 deep, a house of 4 million cubes, and 2,000 houses that all ask for `anywhere`. The slowest command took 5 s.
+
+### For the owner to decide
+These aren't bugs, but each could hurt a user. The worst is first.
+
+1. **A refusal advises removing the very file that it protects.** `remove our.town Aino -o our.town`, `draw our.town -o our.town` and a `lift` onto Aino's newer house all say "it holds something else, so remove it or choose another name". A child who obeys deletes the town, or her newer house. Should it say what the file holds?
+2. **One wrong bit locks every house in.** With a town's last byte changed, `lift` says that it's damaged, and `build` gives the advice above. Should README.md advise keeping copies?
+3. **A second `--plan` silently replaces the first.** `build … --plan aino.txt --plan eino.txt` exits with 0 and ignores Aino's `at`, while repeats of `--keep` add up. Should it be a wrong command line?
+4. **Names that look alike can differ.** With a zero-width space pasted after "Aino", `update` adds a second house that prints as Aino too. `house Aino # my house` also makes a newcomer, named by all of that. And a name with a no-break space works in a drawing, but `lift` doesn't find it when it's pasted from there.
