@@ -1,7 +1,7 @@
 # Notes
 
 ## Open questions about the spec
-- What should happen if the kept colors fill the limit and are all solid, but some cubes are glass, or the other way around? The ticket only words the refusal of more kept colors than the limit. Any town would break rule 3, 15 or 16, so for now it's refused too, as in "2 colors are kept, but the town may only have 2, and its glass cubes need one too".
+None.
 
 ## Rules that must always hold
 1. Turning or mirroring never loses a cube, even in a model with an even width.
@@ -22,6 +22,7 @@
 16. In a town that's saved, a cube of a kept color has just that color.
 17. A town with no kept colors gets the same colors as it did before colors could be kept.
 18. A town's colors are always those that `build` would give the same houses, limit and kept colors.
+19. Kept colors that fill the limit and leave no place for the other material are refused, as in "2 colors are kept, but the town may only have 2, and its glass cubes need one too".
 
 ## Other rules
 - A house has at least one cube. A part may have none.
