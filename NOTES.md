@@ -23,6 +23,8 @@ None.
 17. A town with no kept colors gets the same colors as it did before colors could be kept.
 18. A town's colors are always those that `build` would give the same houses, limit and kept colors.
 19. Kept colors that fill the limit and leave no place for the other material are refused, as in "2 colors are kept, but the town may only have 2, and its glass cubes need one too".
+20. `update` and `remove` only save over the town that they read. Runs on a town that nothing else touches take turns, and are never refused for that.
+21. Every saved house and town that opens today still opens.
 
 ## Other rules
 - A house has at least one cube. A part may have none.
@@ -38,6 +40,7 @@ None.
 - The houses that a build would lose are listed in the old town's order and spelling. A build that's refused for another reason too, such as a collision, gives only that other message.
 - Of two builds that save to one file at once, the later to save is judged against the town that the earlier one saved.
 - Runs that change one town at once take effect one after the other, and that includes `build`. A run waits for as long as the one before it takes.
+- A town counts as changed meanwhile if its bytes differ, or if it or its folder is gone. A copy with the very same bytes is the same town.
 - Free places keep clear of every house that's standing, even one that's in the air or under the ground. A house with `anywhere` isn't standing until it has its new place.
 - If a house's best free place has its corner past the edge of the grid, the update is refused. It doesn't get the next best place.
 - `build` doesn't take over the color limit of the town that it replaces. Without `--colors`, the limit is 256 again.

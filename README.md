@@ -40,6 +40,8 @@ A new build may move every house. `update` and `remove` change a town in its own
 
 Both commands print the whole new town, and a refusal leaves it as it was. Runs that change one town at the same time take turns, so two children who join at once both get in.
 
+Programs such as `cp`, `mv` and `rm` don't take turns. If the town's file no longer holds just what `update` or `remove` read, or is gone, they leave it as they find it, and say "it was changed meanwhile, so run this again". `remove` may have saved its house by then. One limit remains: they take their last look just before they put the new file in place, and a change that comes in the instant between is still lost. So don't copy over a town while a command is changing it.
+
 - A newcomer joins the end of the town's list. A new version keeps its house's corner, turns and position in the list. If it grows into a neighbor it's refused, so give it an `at` or `anywhere`.
 - The plan may name any house in the town, or a newcomer. That house gets just the turns and mirrors that are written there, so repeat those that it should keep. Without `at` or `anywhere` it keeps its corner.
 - Newcomers with no `at`, and houses with `anywhere`, get free places last, in the list's order. A free place is on the ground, and no farther west or north than the houses that are standing. Seen from above, it has two empty columns or rows between it and each of them. The house takes the one that fits in the smallest square from the town's north-west corner, then the northmost, then the westmost.

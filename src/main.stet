@@ -21,7 +21,7 @@ claim never uses model_file.encode except [storage.contents_of]
 
 // A house only leaves a town once it's been saved to a file of its own.
 claim before storage.save(_, _, origin) {
-  if origin is :removed(house) { storage.save(_, :house(house), :lifted) returned _ }
+  if origin is :removed(_, house) { storage.save(_, :house(house), :lifted) returned _ }
 }
 
 // Builds a town out of children's cube houses.
@@ -83,7 +83,7 @@ fn build(files: [cli.File], options: BuildOptions) -> Text {
 
 fn update(file: cli.File, house_files: [cli.File], options: UpdateOptions) -> Text {
   _turn = storage.take_turn(file)
-  before = storage.load_town(file)
+  (before, original) = storage.load_town(file)
   houses = house_files.map(house_file => storage.load_house(house_file))
   builders = before.lots.map(lot => lot.house.builder) + houses.map(house => house.builder)
   layout = read_plan(options.plan, builders)
@@ -95,13 +95,13 @@ fn update(file: cli.File, house_files: [cli.File], options: UpdateOptions) -> Te
   }
 
   town = before.updated(houses, layout, limit, kept) catch e { fail refused("{e}") }
-  storage.save(file, :town(town), :just_made)
+  storage.save(file, :town(town), :updated(original))
   report.town_summary(town)
 }
 
 fn remove(file: cli.File, name: Str, out: cli.File) -> Text {
   _turn = storage.take_turn(file)
-  before = storage.load_town(file)
+  (before, original) = storage.load_town(file)
   house = find_house(before, name, file)
   if before.lots.size == 1 {
     fail problem_in(file, "{house.builder} is its last house, so it can't be removed")
@@ -111,7 +111,7 @@ fn remove(file: cli.File, name: Str, out: cli.File) -> Text {
 
   // In this order, a crash leaves the house in at least one of the files.
   storage.save(out, :house(house), :lifted)
-  storage.save(file, :town(town), :removed(house))
+  storage.save(file, :town(town), :removed(original, house))
   report.town_summary(town)
 }
 
@@ -120,7 +120,8 @@ fn find_house(town: Town, name: Str, file: cli.File) -> House {
 }
 
 fn lift(file: cli.File, name: Str, out: cli.File) -> Text {
-  house = find_house(storage.load_town(file), name, file)
+  (town, _) = storage.load_town(file)
+  house = find_house(town, name, file)
   storage.save(out, :house(house), :lifted)
   report.house_summary(house)
 }

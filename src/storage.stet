@@ -21,10 +21,15 @@ pub fn read_text(file: cli.File) -> Text {
   io.read_text(file.path()) catch e { fail file_error(e) }
 }
 
-pub fn load(file: cli.File) -> Model {
+fn read_bytes(file: cli.File) -> List<u8> {
+  io.read(file.path()) catch e { fail file_error(e) }
+}
+
+pub fn load(file: cli.File) -> Model { decode(file, read_bytes(file)) }
+
+fn decode(file: cli.File, contents: [u8]) -> Model {
   claim if succeeds { result.is_valid() }
 
-  contents = io.read(file.path()) catch e { fail file_error(e) }
   model_file.decode(contents) catch e { fail problem_in(file, "{e}") }
 }
 
@@ -33,14 +38,28 @@ pub fn load_house(file: cli.File) -> House {
   house
 }
 
-pub fn load_town(file: cli.File) -> Town {
-  :town(town) = load(file) else fail problem_in(file, "it's a house, and not a town")
-  town
+// Also returns the file's bytes, which are all that a change to this town may be saved over.
+pub fn load_town(file: cli.File) -> (Town, List<u8>) {
+  contents = read_bytes(file)
+  :town(town) = decode(file, contents) else fail problem_in(file, "it's a house, and not a town")
+  (town, contents)
 }
 
 // A lifted house is as old as its town, and its child may have worked on it since.
-// `removed` is for a town, and holds the house that was saved elsewhere and taken out of it.
-pub type Origin = just_made | lifted | removed(House)
+// The last two are for a town that was made from the bytes in `original`. A removed house was saved
+// elsewhere and taken out of it.
+pub type Origin =
+  | just_made
+  | lifted
+  | updated(original: List<u8>)
+  | removed(original: List<u8>, House)
+
+pub fn Origin.original(self) -> [u8]? {
+  match self {
+    :updated(original) | :removed(original, _) => original[..]
+    :just_made | :lifted => none
+  }
+}
 
 pub fn contents_of(model: Model) -> List<u8> {
   // Whatever a command saves can be read again, as `model_file.decode` claims.
@@ -53,9 +72,13 @@ pub fn contents_of(model: Model) -> List<u8> {
 pub fn save(file: cli.File, model: Model, origin: Origin) {
   proved require model.is_valid()
 
-  save_over(file, contents_of(model), old_contents => {
-    check_replacement(old_contents, model, origin)
-  })
+  contents = contents_of(model)
+  if origin.original() is some(original) {
+    check_replacement(original, model, origin) catch e { fail problem_in(file, "{e}") }
+    save_over_original(file, contents, original)
+  } else {
+    save_over(file, contents, old_contents => check_replacement(old_contents, model, origin))
+  }
 }
 
 // A build doesn't start from the old town, so it only takes its turn to save, and only if there's a
@@ -113,13 +136,13 @@ fn check_replacement(old_contents: [u8], model: Model, origin: Origin) {
   claim if succeeds and model_file.decode(old_contents) returns :town(old_town) {
     model is :town(town) and every name: Text {
       if old_town.lift(name) is some(house) {
-        town.lift(name) is not none or origin == :removed(house)
+        town.lift(name) is not none or (origin is :removed(_, removed) and removed == house)
       }
     }
   }
 
   // A new town that has a house for everybody in the old one is never refused.
-  claim if origin is :just_made
+  claim if origin is :just_made | :updated(_)
       and model is :town(town)
       and model_file.decode(old_contents) returns :town(old_town)
       and old_town.lots.all(lot => town.lift(lot.house.builder) is not none) {
@@ -128,9 +151,9 @@ fn check_replacement(old_contents: [u8], model: Model, origin: Origin) {
 
   old_model = model_file.decode(old_contents) catch _ { fail Objection.something_else }
   match origin {
-    :just_made => check_new_version(old_model, model)
+    :just_made | :updated(_) => check_new_version(old_model, model)
     :lifted => if old_model != model { fail Objection.something_else }
-    :removed(house) => check_removal(old_model, model, house)
+    :removed(_, house) => check_removal(old_model, model, house)
   }
 }
 
@@ -169,4 +192,27 @@ fn save_over(file: cli.File, contents: [u8], check: readonly fn([u8]) fails Obje
   }) catch io.Error(e) {
     fail file_error(e)
   }
+}
+
+// A program that doesn't take turns, such as mv or rm, may have been at the file since it was read.
+fn save_over_original(file: cli.File, contents: [u8], original: [u8]) {
+  replace_only(file, original, contents) catch e {
+    // The other reasons mean that its folder is gone, or that its name is no longer a file's.
+    if e.reason is not :changed | :missing | :not_folder | :is_folder | :not_file {
+      fail file_error(e)
+    }
+
+    fail problem_in(file, "it was changed meanwhile, so run this again")
+  }
+}
+
+// Fails with `changed` unless the file holds just `expected`. Unlike the library's
+// `replace_if_unchanged`, this leaves a file alone if it has those contents already.
+fn replace_only(file: cli.File, expected: [u8], contents: [u8]) {
+  io.update(file.path(), existing => {
+    claim if succeeds { existing == expected }
+
+    if existing != expected { fail io.error(file.path(), :changed) }
+    copy contents
+  })
 }

@@ -41,3 +41,9 @@ refused_after 'rm club/our.town; mkdir club/our.town'
 test -d club/our.town
 refused_after 'rm club/our.town; mkfifo club/our.town'
 test -p club/our.town
+
+# An update that changes nothing doesn't replace the file, so a hard link to it stays one.
+"$PROGRAM" build old.house -o our.town > out
+ln our.town linked.town
+"$PROGRAM" update our.town > out
+test our.town -ef linked.town
