@@ -142,6 +142,7 @@ These hold for every town that's built or changed.
 - Whatever house or town a command saves, its bytes are accepted when they're read again, and give the same house or town.
 - The check that guards a town's file only lets it be replaced if every child who had a house in it still has one, apart from the one that `remove` is taking out. It never refuses a built or updated town that has them all.
 - `remove` only saves the town after it has saved the house that's leaving.
+- `update` and `remove` only save a town to the file that they read, and only after a check that it still holds the very same bytes. That the check is made at the last moment is only tested.
 
 **Where the proofs stop.** They start from the parts and placements that were read from a drawing or a plan, and end at a list of cubes or a file's bytes. They're about calls that finish, so that the program never crashes is only tested. src/shapes.stet, src/house_shape.stet and src/town_shape.stet say what they mean by a shape and its place.
 

@@ -24,6 +24,15 @@ claim before storage.save(_, _, origin) {
   if origin is :removed(_, house) { storage.save(_, :house(house), :lifted) returned _ }
 }
 
+// A command that has read a town only saves one to the same file, and over the bytes that it read.
+claim before storage.save(file, model, origin) {
+  if model is :town(_) and storage.load_town called {
+    last storage.load_town(file) returned (_, original) and origin.original() == original
+  }
+}
+
+claim before storage.save_built(_, _) { storage.load_town never called }
+
 // Builds a town out of children's cube houses.
 type Command =
   | make(drawing: cli.File, Output)  // make a house file from a text drawing

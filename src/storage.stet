@@ -72,6 +72,14 @@ pub fn contents_of(model: Model) -> List<u8> {
 pub fn save(file: cli.File, model: Model, origin: Origin) {
   proved require model.is_valid()
 
+  // What was made from a file's bytes can only replace just those bytes.
+  claim if origin.original() is not none { save_over never called }
+  claim before replace_only(target, expected, _) {
+    target == file and origin.original() == expected
+  }
+
+  claim never uses files except [save_over, replace_only]
+
   contents = contents_of(model)
   if origin.original() is some(original) {
     check_replacement(original, model, origin) catch e { fail problem_in(file, "{e}") }
