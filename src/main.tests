@@ -1,7 +1,8 @@
 // These tests run the real main on a simulated machine.
+import file_details
 import server/scenarios {
-  CommandResult, check_all_or_nothing, check_concurrent, power_loss, read_file, read_file_bytes,
-  remove_file, run_command, write_file,
+  CommandResult, check_all_or_nothing, check_concurrent, main_host, power_loss, read_file,
+  read_file_bytes, remove_file, run_command, write_file,
 }
 import sim
 import tasks
@@ -649,6 +650,24 @@ test "a build that finds no town doesn't overtake a removal from the one that's 
     expect_all_succeed([
       ["build Aino.house vaino.house -o our.town"],
       [build_both, "remove our.town Aino -o left.house"],
+    ])
+  })
+}
+
+// Makes our.town a link to a file that isn't there.
+fn link_to_nothing() {
+  main_host().edit_disk(disk => with Fs, Disk, FileInfo, FileControl = edit disk {
+    file_details.make_symlink("elsewhere.town", "our.town") catch e { panic("{e}") }
+  })
+}
+
+test "a build through a link to nothing doesn't get an update refused" with scenarios {
+  with_houses(() => {
+    make_row("Aino")
+    link_to_nothing()
+    expect_all_succeed([
+      ["build Aino.house vaino.house -o our.town"],
+      [build_both, "update our.town --colors 2"],
     ])
   })
 }
