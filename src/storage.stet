@@ -94,10 +94,18 @@ pub fn save(file: cli.File, model: Model, origin: Origin) {
 pub fn save_built(file: cli.File, town: Town) {
   proved require town.is_valid()
 
-  io.save_new(file.path(), contents_of(:town(town))) catch e {
+  contents = contents_of(:town(town))
+  io.save_new(file.path(), contents) catch e {
     if e.reason is not :exists { fail file_error(e) }
-    found = io.stat(file.path()) catch failure { fail file_error(failure) }
-    _turn = if found?.kind == :file { some(take_turn(file)) } else { none }
+
+    {
+      // The name may be a link to nothing, until another run builds a town there.
+      if io.stat(file.path())?.kind != :file { return replace_only(file, none, contents) }
+    } catch failure {
+      if failure.reason is not :changed { fail file_error(failure) }
+    }
+
+    _turn = take_turn(file)
     save(file, :town(town), :just_made)
   }
 }
@@ -214,9 +222,9 @@ fn save_over_original(file: cli.File, contents: [u8], original: [u8]) {
   }
 }
 
-// Fails with `changed` unless the file holds just `expected`. Unlike the library's
-// `replace_if_unchanged`, this leaves a file alone if it has those contents already.
-fn replace_only(file: cli.File, expected: [u8], contents: [u8]) {
+// Fails with `changed` unless the file holds just `expected`, which is none for a missing file.
+// Unlike the library's `replace_if_unchanged`, this leaves a file alone if nothing would change.
+fn replace_only(file: cli.File, expected: [u8]?, contents: [u8]) {
   io.update(file.path(), existing => {
     claim if succeeds { existing == expected }
 
