@@ -302,6 +302,18 @@ test "files that are mixed up are refused" with scenarios {
   })
 }
 
+test "a refusal doesn't advise deleting the only copy of a town or a house" with scenarios {
+  with_houses(() => {
+    expect run_command(build_both).exit_code == 0
+    expect run_command("draw our.town -o our.town")
+      == refusal("our.town: it holds a town, so choose another name")
+
+    make_row("AINO")
+    expect run_command("lift our.town Aino -o AINO.house")
+      == refusal("AINO.house: it holds a house by AINO, so choose another name")
+  })
+}
+
 test "a newcomer's house doesn't replace everybody else's" with scenarios {
   scenarios.run(main, autostart: false, () => {
     for name in ["Aino", "Eino", "Helmi", "Väinö", "Onni"] {
