@@ -25,6 +25,7 @@ None.
 19. Kept colors that fill the limit and leave no place for the other material are refused, as in "2 colors are kept, but the town may only have 2, and its glass cubes need one too".
 20. `update` and `remove` only save over the town that they read. Runs on a town that nothing else touches take turns, and are never refused for that.
 21. Every saved house and town that opens today still opens.
+22. No message advises deleting a file.
 
 ## Other rules
 - A house has at least one cube. A part may have none.

@@ -12,7 +12,7 @@ Build it with `stet build`, which writes tmp/main. Then, from this folder:
     ./town lift our.town Väinö -o lifted
     cmp lifted vaino.house             # the very same file
 
-`make` only replaces a house with the same name, `build` a town and `draw` a picture. `lift` and `remove` never replace a house that differs, since it may be newer. The exit code is 1 if something was refused, and 2 for a wrong command line or a file that can't be read or written. Houses and towns are binary files, whose layout is in src/model_file.stet.
+`make` only replaces a house with the same name, `build` a town and `draw` a picture. `lift` and `remove` never replace a house that differs, since it may be newer. A refusal says whether the file holds a town, somebody's house or something else. The exit code is 1 if something was refused, and 2 for a wrong command line or a file that can't be read or written. Houses and towns are binary files, whose layout is in src/model_file.stet.
 
 A town may have the only copy of a house, so `build` only replaces one if it's given a house for every name in it, whatever their case. Otherwise it says whose houses would be lost, and leaves the town as it was. The houses may have changed, and so may their order, the plan, `--colors` and `--keep`, and newcomers may join. To leave a house out on purpose, use `remove`, or build to another file.
 

@@ -82,7 +82,10 @@ pub fn save(file: cli.File, model: Model, origin: Origin) {
 
   contents = contents_of(model)
   if origin.original() is some(original) {
-    check_replacement(original, model, origin) catch e { fail problem_in(file, "{e}") }
+    check_replacement(original, model, origin) catch e {
+      fail problem_in(file, e.message(original))
+    }
+
     save_over_original(file, contents, original)
   } else {
     save_over(file, contents, old_contents => check_replacement(old_contents, model, origin))
@@ -135,14 +138,20 @@ pub fn save_picture(file: cli.File, svg: Str) {
 // Why a file mustn't be replaced.
 type Objection = something_else | lost_houses(builders: List<Name>)
 
-Objection is Shown {
-  fn text(self) -> Text {
-    match self {
-      :something_else => "it holds something else, so remove it or choose another name"
-      :lost_houses(builders) => builders
-        .map(name => "{name} would be lost, so give that house too or choose another file")
-        .join("\n")
-    }
+fn Objection.message(self, old_contents: [u8]) -> Text {
+  match self {
+    :something_else => "it holds {description(old_contents)}, so choose another name"
+    :lost_houses(builders) => builders
+      .map(name => "{name} would be lost, so give that house too or choose another file")
+      .join("\n")
+  }
+}
+
+fn description(contents: [u8]) -> Text {
+  model = model_file.decode(contents) catch _ { return "something else" }
+  match model {
+    :house(house) => "a house by {house.builder}"
+    :town(_) => "a town"
   }
 }
 
@@ -201,7 +210,7 @@ fn check_new_version(old_model: Model, model: Model) {
 fn save_over(file: cli.File, contents: [u8], check: readonly fn([u8]) fails Objection) {
   io.update(file.path(), existing => {
     if existing is some(old_contents) and not old_contents.is_empty() {
-      check(old_contents) catch objection { fail problem_in(file, "{objection}") }
+      check(old_contents) catch objection { fail problem_in(file, objection.message(old_contents)) }
     }
 
     copy contents
