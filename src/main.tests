@@ -271,6 +271,16 @@ test "build says why it refuses a plan or a name" with scenarios {
   })
 }
 
+test "a second --plan is a wrong command line" with scenarios {
+  with_houses(() => {
+    expect run_command(build_both).exit_code == 0
+    write_file("move.txt", "house Aino\nat 5 5 0\n")
+    write_file("empty.txt", "# Nobody moves.\n")
+    outcome = run_command("update our.town --plan move.txt --plan empty.txt")
+    expect outcome.exit_code == 2 and outcome.stdout == "" and outcome.stderr.contains("--plan")
+  })
+}
+
 test "lift gives back the very file, after a turn, a mirror and a merge" with scenarios {
   with_houses(() => {
     write_file("plan.txt", "house Aino\nturn x 270\nmirror z\nat -4 7 2")
