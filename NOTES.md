@@ -33,6 +33,7 @@ None.
 - Drawings and plans are UTF-8. A byte-order mark and no-break spaces are accepted. A line ends at LF, CR LF, CR or any other line break in Unicode.
 - Names match whatever their case, but Väinö isn't Vaino. The Turkish İ and ı don't match i and I.
 - A plan that names a house twice, or one that wasn't given, is refused.
+- If `-o` or `--colors` is repeated, the last one counts.
 - Nothing is nudged aside to avoid a collision, since a child may have chosen that very spot.
 - In `build`, houses with no `at` go in the order of the command line, with two empty cells between them.
 - The difference between two colors is 2r² + 4g² + 3b², of the differences in red, green and blue. Ties go by the colors' values, so the order of the houses never changes what a color becomes.

@@ -105,7 +105,7 @@ Turns and mirrors happen in the order that they're written, and on the spot: the
       turn z 90
       at 10 0 0
 
-`at` is the bottom north-west corner of the box around the house. In `build`, houses without one, or all of them if there's no `--plan`, line up along streets south of the rest. A line that says `anywhere` takes the place of `at`, and asks `update` for a free place. In `build` it's the same as no `at`. A house may reach over another, but if two want the same cell, each collision is listed and no town is written.
+`build` and `update` take one `--plan`, and a second is a wrong command line. `at` is the bottom north-west corner of the box around the house. In `build`, houses without one, or all of them if there's no `--plan`, line up along streets south of the rest. A line that says `anywhere` takes the place of `at`, and asks `update` for a free place. In `build` it's the same as no `at`. A house may reach over another, but if two want the same cell, each collision is listed and no town is written.
 
 A town has up to 256 colors, or as few as 2 with `--colors`. If the cubes have more, the two most similar are merged into the one with more cubes, until they fit. Two kept colors are never merged, and in any other pair a kept color is the one that stays. Each cube then gets the closest color that's left, glass for glass and solid for solid.
 

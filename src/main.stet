@@ -165,8 +165,20 @@ fn run(command: Command) -> Text {
   }
 }
 
+// The library keeps a repeated option's last value. It can only refuse repeats of every option, or
+// collect them in a list, of which its help would say "can be repeated".
+fn has_second_plan() -> Bool {
+  arguments = Env.args()
+  options = arguments[..arguments.find_where(word => word == "--") else arguments.size]
+  options.count(word => word == "--plan" or word.starts_with("--plan=")) > 1
+}
+
 fn main() -> u8 {
   command = cli.read<Command>("town") catch e { return cli.report(e) }
+  if has_second_plan() {
+    return cli.report(cli.invalid("town", "--plan was given twice"))
+  }
+
   output = run(command) catch failure {
     for line in failure.message.lines() {
       io.print_error("town: {printf.replace_control_chars(line)}")

@@ -281,6 +281,14 @@ test "a second --plan is a wrong command line" with scenarios {
   })
 }
 
+test "a house file named --plan isn't a second plan" with scenarios {
+  with_drawings(() => {
+    write_file("plan.txt", "")
+    expect run_command("make aino.txt -o ./--plan").exit_code == 0
+    expect run_command("build --plan plan.txt -o our.town -- --plan").exit_code == 0
+  })
+}
+
 table Option | text: Str {
   plan       | "--plan plan.txt"
   other_plan | "--plan=other.txt"
