@@ -79,6 +79,18 @@ test "make saves a house, or says why not" with scenarios {
   })
 }
 
+test "make refuses a name that would turn one child into two" with scenarios {
+  (name, message) = each(
+    ("Aino # my house", "a comment needs a line of its own"),
+    ("Aino\u{200b}", "the name has an invisible character, so type it again"),
+  )
+  with_drawings(() => {
+    write_file("typed.txt", "house {name}\ncolor R red\n| RR\n")
+    expect run_command("make typed.txt -o typed.house") == refusal("typed.txt: line 1: {message}")
+    expect read_file_bytes("typed.house") is none
+  })
+}
+
 test "a drawing can't send codes to the terminal" with scenarios {
   with_drawings(() => {
     write_file("eino.txt", "house Eino\ncolor R \u{1b}[8mred")
