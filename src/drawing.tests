@@ -132,6 +132,43 @@ expect mistake_in("# nothing") == "the drawing is empty"
 expect mistake_in("| R") == "line 1: a drawing begins with: house NAME"
 expect parse("house Aino\ncolor R red\n| R\ncube R at 0 0 0") fails PartsCollide { .. }
 
+// What a child may type or paste after `house`.
+table Piece        | text: Str                    | is_invisible: Bool {
+  letters          | "Aino"                       | false
+  digit            | "2"                          | false
+  hash             | "#"                          | false
+  space            | " "                          | false
+  no_break_space   | "\u{a0}"                     | false
+  joined_emoji     | "\u{1f469}\u{200d}\u{1f680}" | false
+  colored_emoji    | "\u{2764}\u{fe0f}"           | false
+  soft_hyphen      | "\u{ad}"                     | true
+  zero_width_space | "\u{200b}"                   | true
+  word_joiner      | "\u{2060}"                   | true
+  byte_order_mark  | "\u{feff}"                   | true
+}
+
+type Pieces = List<Piece> where it.size <= 6
+
+test "a house's name is just what's seen, and has no comment" (pieces: Pieces) {
+  typed = pieces.map(piece => piece.text).join("")
+  seen = typed.replace("\u{a0}", " ")
+  text = "house {typed}\ncolor R red\n| R"
+  if " {seen} ".contains(" # ") {
+    expect mistake_in(text) == "line 1: a comment needs a line of its own"
+  } else if pieces.any(piece => piece.is_invisible) {
+    expect mistake_in(text) == "line 1: the name has an invisible character, so type it again"
+  } else if seen.is_blank() {
+    expect mistake_in(text) == "line 1: expected a printable name after house"
+  } else {
+    expect parse(text).builder == seen.words().list().join(" ")
+  }
+}
+
+test "a part's name may have what a house's may not" {
+  name = each("porch # new", "porch\u{200b}")
+  expect parse("house Aino #2\ncolor R red\npart {name}\n| R\nend").parts[1].name == name
+}
+
 test "a house has room for 256 colors" {
   letters = List.filled_by(256, i => Char.of(u32(0x4e00 + i)) else panic("it's a Chinese letter"))
   text =

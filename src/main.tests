@@ -10,7 +10,7 @@ import ./by_hand {
   Sketch, Step, assemble, free_place, paints, parts_inside, put_down, share_a_cell,
 }
 import ./cubes { Cube }
-import ./samples { SmallPoint }
+import ./samples { SmallPoint, row_house, solid }
 import ./space { Bounds, Point, enclose, origin }
 
 const aino = """
@@ -650,6 +650,28 @@ test "remove refuses what lift does, and leaves the town as it was" with scenari
       expect outcome.exit_code != 0 and run_command("remove {arguments}") == outcome
       expect files.map(file => read_file_bytes(file)) == saved
     }
+  })
+}
+
+// Saves a house as an earlier version did, whether or not `make` would take its name today.
+fn save_old_house(name: Name, file: Str, shade: u8 = 0) {
+  write_file(file, model_file.encode(:house(row_house(name, [solid(shade, 0, 0)]))))
+}
+
+test "a saved house can be named, even if make would refuse its name" with scenarios {
+  name = each<Name>("Aino # my house", "Aino\u{ad}", "Aino\u{200b}", "Aino\u{2060}", "\u{feff}Aino")
+  with_houses(() => {
+    save_old_house(name, "old.house")
+    write_file("plan.txt", "house {name}\nat 9 9 9")
+    for command in ["build aino.house old.house -o our.town", "update our.town old.house"] {
+      expect run_command("{command} --plan plan.txt").stdout
+        .contains("\n{name}: 1 cube, 1 x 1 x 1, at 9 9 9\n")
+    }
+
+    expect lifted(name) == read_file_bytes("old.house")
+    expect run_command("remove our.town '{name}' -o left.house").exit_code == 0
+    expect read_file_bytes("left.house") == read_file_bytes("old.house")
+    expect lifted(name) is none and lifted("Aino") == read_file_bytes("aino.house")
   })
 }
 
