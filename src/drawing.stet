@@ -2,6 +2,7 @@
 import ./color { Color, Colors, max_colors }
 import ./house { Block, House, Part }
 import ./lines { Line, Mistake }
+import ./names { Name }
 import ./space { Point }
 
 // A part whose lines are still being read. `layer_widths` is the shape of its first row.
@@ -21,7 +22,7 @@ pub fn parse(text: Str) -> House {
   all_lines = lines.split(text)
   heading = all_lines.first() else fail overall_mistake("the drawing is empty")
   if heading.keyword != "house" { fail heading.mistake("a drawing begins with: house NAME") }
-  builder = heading.name()
+  builder = builder_in(heading)
 
   var reader = Reader {}
   for line in all_lines[1..] { reader.add(line) }
@@ -37,6 +38,20 @@ pub fn parse(text: Str) -> House {
   house.check()
   house
 }
+
+// A slip here would give one child a second name. Saved houses may have such names, so these rules
+// aren't part of `Name`.
+fn builder_in(heading: Line) -> Name {
+  if heading.words.has("#") { fail heading.mistake("a comment needs a line of its own") }
+  if heading.words.any(word => word.chars.any(is_invisible)) {
+    fail heading.mistake("the name has an invisible character, so type it again")
+  }
+
+  heading.name()
+}
+
+// Emoji and some scripts need the other invisible characters, such as the zero-width joiner.
+fn is_invisible(c: Char) -> Bool { c is '\u{ad}' | '\u{200b}' | '\u{2060}' | '\u{feff}' }
 
 fn overall_mistake(message: Str) -> Mistake { Mistake { line_number: none, message } }
 
