@@ -653,6 +653,17 @@ test "remove refuses what lift does, and leaves the town as it was" with scenari
   })
 }
 
+test "lift finds a name with a no-break space that's pasted from its drawing" with scenarios {
+  scenarios.run(main, autostart: false, () => {
+    write_file("aino.txt", "house Aino\u{a0}K.\ncolor R red\n| RR\n")
+    summary = CommandResult { stdout: "Aino K.: 2 cubes, 1 part, 1 color, 2 x 1 x 1\n" }
+    expect run_command("make aino.txt -o aino.house") == summary
+    expect run_command("build aino.house -o our.town")
+      == CommandResult { stdout: "Aino K.: 2 cubes, 2 x 1 x 1, at 0 0 0\n1 color, none changed\n" }
+    expect run_command("lift our.town 'Aino\u{a0}K.' -o lifted.house") == summary
+  })
+}
+
 // Saves a house as an earlier version did, whether or not `make` would take its name today.
 fn save_old_house(name: Name, file: Str, shade: u8 = 0) {
   write_file(file, model_file.encode(:house(row_house(name, [solid(shade, 0, 0)]))))
