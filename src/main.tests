@@ -664,9 +664,38 @@ test "lift finds a name with a no-break space that's pasted from its drawing" wi
   })
 }
 
+table Space | text: Str {
+  plain     | " "
+  tab       | "\t"
+  no_break  | "\u{a0}"
+  narrow    | "\u{202f}"
+  wide      | "\u{3000}"
+}
+
+type Spaces = List<Space> where it.size <= 2
+
+fn gap(spaces: Spaces) -> Text { spaces.map(space => space.text).join("") }
+
+test "whatever names a house in its drawing names it in lift and remove" (
+  before: Spaces,
+  between: Spaces,
+  after: Spaces,
+) with scenarios {
+  name = "{gap(before)}Aino{gap(between)}K.{gap(after)}"
+  with_houses(() => {
+    write_file("typed.txt", "house {name}\ncolor R red\n| R")
+    expect run_command("make typed.txt -o typed.house").exit_code == 0
+    alone = run_command("build aino.house -o our.town")
+    expect run_command("update our.town typed.house").exit_code == 0
+    expect lifted(name) == read_file_bytes("typed.house")
+    expect run_command("remove our.town '{name}' -o left.house") == alone
+    expect read_file_bytes("left.house") == read_file_bytes("typed.house")
+  })
+}
+
 // Saves a house as an earlier version did, whether or not `make` would take its name today.
-fn save_old_house(name: Name, file: Str, shade: u8 = 0) {
-  write_file(file, model_file.encode(:house(row_house(name, [solid(shade, 0, 0)]))))
+fn save_old_house(name: Name, file: Str) {
+  write_file(file, model_file.encode(:house(row_house(name, [solid(0, 0, 0)]))))
 }
 
 test "a saved house can be named, even if make would refuse its name" with scenarios {
@@ -683,6 +712,19 @@ test "a saved house can be named, even if make would refuse its name" with scena
     expect run_command("remove our.town '{name}' -o left.house").exit_code == 0
     expect read_file_bytes("left.house") == read_file_bytes("old.house")
     expect lifted(name) is none and lifted("Aino") == read_file_bytes("aino.house")
+  })
+}
+
+test "a house that was saved with a no-break space in its name is still found by it"
+    with scenarios {
+  scenarios.run(main, autostart: false, () => {
+    save_old_house("Aino K.", "plain.house")
+    save_old_house("Aino\u{a0}K.", "old.house")
+    expect run_command("build plain.house old.house -o our.town").exit_code == 0
+    expect lifted("Aino\u{a0}K.") == read_file_bytes("old.house")
+    expect run_command("remove our.town 'Aino\u{a0}K.' -o left.house").exit_code == 0
+    expect read_file_bytes("left.house") == read_file_bytes("old.house")
+    expect lifted("Aino K.") == read_file_bytes("plain.house")
   })
 }
 
