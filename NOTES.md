@@ -32,6 +32,7 @@ None.
 - Coordinates in drawings and plans, each part's total move and each house's corner have to fit in 32 bits. Parts may nest to any depth.
 - Drawings and plans are UTF-8. A byte-order mark and no-break spaces are accepted. A line ends at LF, CR LF, CR or any other line break in Unicode.
 - Names match whatever their case, but Väinö isn't Vaino. The Turkish İ and ı don't match i and I.
+- If a saved house has a no-break space in its name, `lift` and `remove` find it by that very spelling, ahead of a house with a plain space there.
 - The rules against a comment or an invisible character in a name are only for a drawing's `house` line, and not for a `part` line.
 - A plan that names a house twice, or one that wasn't given, is refused.
 - If `-o` or `--colors` is repeated, the last one counts.

@@ -18,7 +18,7 @@ A town may have the only copy of a house, so `build` only replaces one if it's g
 
 One name means one child. The program can't tell a namesake's house from a new version, so `make`, `build` and `update` take it for a new version, and replace the other child's house. Two children with one name should use different ones, such as "Aino K." and "Aino M.".
 
-So that one child doesn't turn into two, `make` refuses a `house` line that has `#` as a word by itself, or a name with one of the invisible characters U+00AD, U+200B, U+2060 and U+FEFF. "Aino #2" and emoji are good names. Other look-alikes are different names, such as Aino with a Latin A and with a Cyrillic one. Plans, `lift` and `remove` can still name a saved house whose name `make` would refuse.
+So that one child doesn't turn into two, `make` refuses a `house` line that has `#` as a word by itself, or a name with one of the invisible characters U+00AD, U+200B, U+2060 and U+FEFF. "Aino #2" and emoji are good names. Other look-alikes are different names, such as Aino with a Latin A and with a Cyrillic one. Plans, `lift` and `remove` can still name a saved house whose name `make` would refuse. `lift` and `remove` read the spaces in a name as a drawing does, so it can be pasted from there.
 
 ## A club's week
 A new build may move every house. `update` and `remove` change a town in its own file, and leave the other houses where they are. To go on from above:

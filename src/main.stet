@@ -116,7 +116,7 @@ fn remove(file: cli.File, name: Str, out: cli.File) -> Text {
     fail problem_in(file, "{house.builder} is its last house, so it can't be removed")
   }
 
-  town = before.without(name) catch _ { panic("the rest of a valid town is valid") }
+  town = before.without(house.builder) catch _ { panic("the rest of a valid town is valid") }
 
   // In this order, a crash leaves the house in at least one of the files.
   storage.save(out, :house(house), :lifted)
@@ -124,8 +124,11 @@ fn remove(file: cli.File, name: Str, out: cli.File) -> Text {
   report.town_summary(town)
 }
 
+// The name is tried as it's typed first, since an old house may have a no-break space in its own.
 fn find_house(town: Town, name: Str, file: cli.File) -> House {
-  town.lift(name) else fail problem_in(file, "none of its houses is named {name}")
+  town.lift(name)
+    else town.lift(names.with_plain_spaces(name))
+    else fail problem_in(file, "none of its houses is named {name}")
 }
 
 fn lift(file: cli.File, name: Str, out: cli.File) -> Text {
