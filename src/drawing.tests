@@ -122,6 +122,7 @@ test "a mistake is explained, with its line" {
     ("mirror", "line 3: expected an axis, as in: mirror x"),
     ("mirror w", "line 3: the axis has to be x, y or z"),
     ("cube R 1 2 3", "line 3: expected a line like: cube R at 0 0 5"),
+    ("| RR\ncube R at 0 0 0", "line 4: this part already has a cube at 0 0 0"),
     ("cube R at 1 2", "line 3: expected three whole numbers, for x, y and z"),
     ("move 2147483647 0 0\nmove 1 0 0", "line 4: 2147483648 0 0 is past the edge of the grid"),
   )
@@ -130,7 +131,7 @@ test "a mistake is explained, with its line" {
 
 expect mistake_in("# nothing") == "the drawing is empty"
 expect mistake_in("| R") == "line 1: a drawing begins with: house NAME"
-expect parse("house Aino\ncolor R red\n| R\ncube R at 0 0 0") fails PartsCollide { .. }
+expect parse("house Aino\ncolor R red\n| R\npart house\n| R\nend") fails PartsCollide { .. }
 
 // What a child may type or paste after `house`.
 table Piece        | text: Str                    | is_invisible: Bool {

@@ -91,6 +91,17 @@ test "make refuses a name that would turn one child into two" with scenarios {
   })
 }
 
+test "make names the line that puts a second cube in a cell of its own part" with scenarios {
+  with_drawings(() => {
+    write_file(
+      "twice.txt",
+      "house Eino\ncolor R red\n| RR\npart porch\n  move 5 0 0\n  cube R at 1 0 0\n  | RR\nend\n",
+    )
+    expect run_command("make twice.txt -o twice.house")
+      == refusal("twice.txt: line 7: this part already has a cube at 1 0 0")
+  })
+}
+
 test "a drawing can't send codes to the terminal" with scenarios {
   with_drawings(() => {
     write_file("eino.txt", "house Eino\ncolor R \u{1b}[8mred")
