@@ -133,6 +133,63 @@ expect mistake_in("# nothing") == "the drawing is empty"
 expect mistake_in("| R") == "line 1: a drawing begins with: house NAME"
 expect parse("house Aino\ncolor R red\n| R\npart house\n| R\nend") fails PartsCollide { .. }
 
+// A line of a drawing whose parts are 2 x 2 x 2 cells, or deeper if they have more rows.
+type Stroke = row(layers: [[Bool; 2]; 2]) | cube(Side, Side, Side) | part | end | turn | move
+
+type Side = Int where 0 <= it <= 1
+
+test "the first line that fills a cell of its own part again is refused" (strokes: List<Stroke>) {
+  // Each open part's number of rows and its filled cells, with the innermost part last.
+  var open: List<(Int, List<Point>)> = [(0, [])]
+  var text = "house Aino\ncolor R red\n", expected: Text? = none
+  for stroke in strokes {
+    var cells = List<Point>()
+    match stroke {
+      :row(layers) => {
+        text.add("|")
+        for z, layer in layers {
+          text.add(" " + layer.map(is_cube => if is_cube { "R" } else { "." }).join(""))
+          for x, is_cube in layer {
+            if is_cube { cells.push(Point(x, open[open.size - 1].0, z)) }
+          }
+        }
+
+        open[open.size - 1].0 += 1
+      }
+      :cube(x, y, z) => {
+        text.add("cube R at {x} {y} {z}")
+        cells.push(Point(x, y, z))
+      }
+      :part => {
+        text.add("part house")
+        open.push((0, []))
+      }
+      :end if open.size > 1 => {
+        text.add("end")
+        _ = open.pop()
+      }
+      :end => text.add("# There's no part to end.")
+      :turn => text.add("turn z 90")
+      :move => text.add("move 5 0 0")
+    }
+
+    text.add("\n")
+    if expected is none
+        and cells.first_where(cell => open[open.size - 1].1.has(cell)) is some(cell) {
+      expected = "line {text.lines().size}: this part already has a cube at {cell}"
+    }
+
+    open[open.size - 1].1.append(cells)
+  }
+
+  mistake = mistake_in(text + "end\n".repeat(open.size - 1))
+  if expected is some(message) {
+    expect mistake == message
+  } else {
+    expect mistake is "no mistake" | "the house has no cubes" or mistake.starts_with("the parts ")
+  }
+}
+
 // What a child may type or paste after `house`.
 table Piece        | text: Str                    | is_invisible: Bool {
   letters          | "Aino"                       | false
