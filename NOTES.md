@@ -34,6 +34,7 @@ None.
 - Names match whatever their case, but Väinö isn't Vaino. The Turkish İ and ı don't match i and I.
 - If a saved house has a no-break space in its name, `lift` and `remove` find it by that very spelling, ahead of a house with a plain space there.
 - The rules against a comment or an invisible character in a name are only for a drawing's `house` line, and not for a `part` line.
+- A row that fills several of its part's cells again is refused for the lowest of them, and then the westmost.
 - A plan that names a house twice, or one that wasn't given, is refused.
 - If `-o` or `--colors` is repeated, the last one counts.
 - Nothing is nudged aside to avoid a collision, since a child may have chosen that very spot.

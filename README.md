@@ -98,7 +98,7 @@ x runs east, y south and z up. Rows go from north to south, and the layers stand
 | `mirror AXIS` | Swaps east with west (x), south with north (y) or up with down (z). |
 | `move X Y Z` | Moves the part within its parent. |
 
-Turns and mirrors happen in the order that they're written, and on the spot: the box around the part's cubes keeps its bottom north-west corner. Dots at its edges aren't in that box. Two parts can't share a cell.
+Turns and mirrors happen in the order that they're written, and on the spot: the box around the part's cubes keeps its bottom north-west corner. Dots at its edges aren't in that box. A part can't have two cubes in one cell, and two parts can't share a cell.
 
 ## Planning a town
 

@@ -5,8 +5,13 @@ import ./lines { Line, Mistake }
 import ./names { Name }
 import ./space { Point }
 
-// A part whose lines are still being read. `layer_widths` is the shape of its first row.
-data OpenPart { index: Size, row_count: Size = 0, layer_widths: List<Int> = [] }
+// A part whose lines are still being read.
+data OpenPart {
+  index: Size,
+  row_count: Size = 0,
+  layer_widths: List<Int> = [],  // the shape of its first row
+  cells: Set<Point> = Set(),     // where its own blocks are
+}
 
 type Reader {
   palette: Colors = [],
@@ -73,8 +78,7 @@ fn Reader.part(self) -> edit Part { @parts[@current.index] }
 
 fn Reader.begin_part(edit self, line: Line) {
   @parts.push(Part { name: line.name(), parent: @current.index })
-  @enclosing.push(@current)
-  @current = OpenPart { index: @parts.size - 1 }
+  @enclosing.push(replace(edit @current, OpenPart { index: @parts.size - 1 }))
 }
 
 fn Reader.end_part(edit self, line: Line) {
@@ -114,7 +118,7 @@ fn Reader.add_row(edit self, line: Line) {
     for x, letter in layer.char_list() {
       if letter == '.' { continue }
       block = Block { cell: Point(x, @current.row_count, z), color: @color(line, "{letter}") }
-      @part().blocks.push(block)
+      @add_block(line, block)
     }
   }
 
@@ -124,6 +128,14 @@ fn Reader.add_row(edit self, line: Line) {
 fn Reader.add_cube(edit self, line: Line) {
   [letter, "at", ..] = line.words else fail line.mistake("expected a line like: cube R at 0 0 5")
   block = Block { cell: line.point(line.words[2..]), color: @color(line, letter) }
+  @add_block(line, block)
+}
+
+fn Reader.add_block(edit self, line: Line, block: Block) {
+  if not @current.cells.add(block.cell) {
+    fail line.mistake("this part already has a cube at {block.cell}")
+  }
+
   @part().blocks.push(block)
 }
 
