@@ -107,6 +107,7 @@ test "a mistake is explained, with its line" {
     ("part roof\nend roof", "line 4: expected nothing after end"),
     ("roof", "line 3: expected color, |, cube, part, end, turn, mirror or move"),
     ("part", "line 3: expected a printable name after part"),
+    ("|RR", "line 3: put a space after the |"),
     ("| RB", "line 3: the letter B has no color yet"),
     ("| RR RR\n| RRRR", "line 4: this row doesn't line up with the part's first row"),
     ("color B", "line 3: expected a letter and a color, as in: color w #aaddff glass"),

@@ -45,7 +45,10 @@ expect mistake_in("at 0 0 0") == "line 1: a plan begins with: house NAME"
 expect mistake_in("house Vaino") == "line 1: none of the houses is named Vaino"
 expect mistake_in("house Aino\nhouse AINO") == "line 2: AINO is already in the plan"
 expect mistake_in("house Aino\nat 0 0 0\nat 1 0 0") == "line 3: this house already has a place"
-expect mistake_in("house Aino\nmove 1 0 0") == "line 2: expected house, at, turn or mirror"
+
+expect mistake_in("house Aino\n{each("move 1 0 0", "anywere")}")
+  == "line 2: expected house, at, anywhere, turn or mirror"
+
 expect mistake_in("house Aino\nanywhere near") == "line 2: expected nothing after anywhere"
 
 expect mistake_in("house Aino\n{each("at 0 0 0", "anywhere")}\n{each("at 1 0 0", "anywhere")}")
