@@ -1,6 +1,6 @@
 import ./house { PartsCollide }
 import ./motion { Axis, mirror, quarter_turn, upright }
-import ./samples { glass, solid }
+import ./samples { first_words, glass, offers, solid }
 
 fn block(x: Int, y: Int, z: Int, color: u8) -> Block { Block { cell: Point(x, y, z), color } }
 
@@ -133,6 +133,22 @@ test "a mistake is explained, with its line" {
 expect mistake_in("# nothing") == "the drawing is empty"
 expect mistake_in("| R") == "line 1: a drawing begins with: house NAME"
 expect parse("house Aino\ncolor R red\n| R\npart house\n| R\nend") fails PartsCollide { .. }
+
+test "an unknown word gets a list of just the words that are known" {
+  word = each(first_words)
+  list = mistake_in("house Aino\nchimney")
+  expect offers(list, word) == (mistake_in("house Aino\n{word}") != list)
+}
+
+type Layers = List<List<Bool>> where it.size > 0 and it.all(layer => layer.size > 0)
+
+test "a row that only lacks its first space is told so" (layers: Layers, is_indented: Bool) {
+  row = layers
+    .map(layer => layer.map(is_cube => if is_cube { "ä" } else { "." }).join(""))
+    .join(" ")
+  indent = if is_indented { "  " } else { "" }
+  expect mistake_in("house Aino\ncolor ä red\n{indent}|{row}") == "line 3: put a space after the |"
+}
 
 // A line of a drawing whose parts are 2 x 2 x 2 cells, or deeper if they have more rows.
 type Stroke = row(layers: [[Bool; 2]; 2]) | cube(Side, Side, Side) | part | end | turn | move

@@ -1,5 +1,5 @@
 import ./motion { mirror, quarter_turn }
-import ./samples { row_house, solid }
+import ./samples { first_words, offers, row_house, solid }
 import ./space { Point }
 
 const builders: List<Name> = ["Aino", "Eino", "Väinö"]
@@ -53,3 +53,9 @@ expect mistake_in("house Aino\nanywhere near") == "line 2: expected nothing afte
 
 expect mistake_in("house Aino\n{each("at 0 0 0", "anywhere")}\n{each("at 1 0 0", "anywhere")}")
   == "line 3: this house already has a place"
+
+test "an unknown word gets a list of just the words that are known" {
+  word = each(first_words)
+  list = mistake_in("house Aino\nchimney")
+  expect offers(list, word) == (mistake_in("house Aino\n{word}") != list)
+}

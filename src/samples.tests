@@ -18,3 +18,11 @@ pub fn row_house(builder: Name, colors: [Color]) -> House {
   blocks = List.filled_by(colors.size, x => Block { cell: Point(x, 0, 0), color: u8(x) })
   House { builder, palette: copy colors, parts: [Part { name: "house", parent: none, blocks }] }
 }
+
+// Each word that begins a line of a drawing or a plan, and one that doesn't.
+pub const first_words: List<Text> = [
+  "house", "color", "|", "cube", "part", "end", "turn", "mirror", "move", "at", "anywhere", "roof",
+]
+
+// Whether a message such as "expected at, turn or mirror" lists the word.
+pub fn offers(message: Str, word: Str) -> Bool { message.replace(",", "").words().has(word) }
