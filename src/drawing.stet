@@ -70,6 +70,7 @@ fn Reader.add(edit self, line: Line) {
     "turn" => @part().orientation = @part().orientation.then(line.turn())
     "mirror" => @part().orientation = @part().orientation.then(line.mirror())
     "move" => @part().move = line.on_grid(@part().move.plus(line.point(line.words)))
+    _ if line.keyword.starts_with("|") => fail line.mistake("put a space after the |")
     else => fail line.mistake("expected color, |, cube, part, end, turn, mirror or move")
   }
 }

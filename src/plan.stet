@@ -60,6 +60,6 @@ fn add(edit request: Request, line: Line) {
     "at" => request.place = :at(line.point(line.words))
     "anywhere" if line.words.is_empty() => request.place = :anywhere
     "anywhere" => fail line.mistake("expected nothing after anywhere")
-    else => fail line.mistake("expected house, at, turn or mirror")
+    else => fail line.mistake("expected house, at, anywhere, turn or mirror")
   }
 }
