@@ -25,7 +25,11 @@ fn read_bytes(file: cli.File) -> List<u8> {
   io.read(file.path()) catch e { fail file_error(e) }
 }
 
-pub fn load(file: cli.File) -> Model { decode(file, read_bytes(file)) }
+pub fn load(file: cli.File) -> Model {
+  claim if succeeds { result.is_valid() }
+
+  decode(file, read_bytes(file))
+}
 
 fn decode(file: cli.File, contents: [u8]) -> Model {
   claim if succeeds { result.is_valid() }
