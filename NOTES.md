@@ -1,7 +1,7 @@
 # Notes
 
 ## Open questions about the spec
-None.
+- Does rule 22 cover symbolic links? If an output's name is a link that loops or leads into a missing folder, Stet's runtime prints a line of its own that says "Remove the link, or use the path of the file that it points to". Such a link holds no house or town, so for now the line stays.
 
 ## Rules that must always hold
 1. Turning or mirroring never loses a cube, even in a model with an even width.

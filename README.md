@@ -151,11 +151,11 @@ These hold for every town that's built or changed.
 **Checked on every run:** that no cube overwrites another and that the houses' names differ, whenever a house or a town is made or read, and that a town from a file has a color for each cube. These checks are proved to refuse just what breaks those rules. A town from a file is also refused if it has more colors than its limit, or changes a kept color.
 
 **Only tested**
-- That each command passes on what it was given, such as `--colors` and `--keep`, and saves the answer that it got. That includes reading a `--keep`, and that an `update` without one passes on the town's own list.
-- Reading drawings and plans, including which way each `turn` and `mirror` goes. Generated houses with nested parts go through `make`, `build`, `lift` and `draw`, and are compared with a slow model that turns each cube by hand.
+- That each command passes on what it was given, such as `--colors` and `--keep`, and saves the answer that it got. That includes refusing a second `--plan`, reading a `--keep` or the spaces in a name, and that an `update` without one passes on the town's own list.
+- Reading drawings and plans, including which way each `turn` and `mirror` goes, which names `make` refuses, and which line fills a cell twice. Generated houses with nested parts go through `make`, `build`, `lift` and `draw`, and are compared with a slow model that turns each cube by hand.
 - The picture. Generated scenes are compared with what lines of sight would meet. No test opens it in a browser.
 - Which pairs are merged and which color stays, with kept colors or without, and the measure of how close two colors are, against a slow model. Also that the order of the houses never changes a color. That a town with no kept colors gets the colors that it always did is also tested on towns that earlier versions saved.
 - The order of the houses on the streets, and which names count as the same.
 - In an update, that newcomers with no `at` and houses with `anywhere` get the best free places, and in which order. Also that an update is never refused without cause, whether for a name, a collision, the grid's edge or its kept colors. Generated series of updates and removals are compared with a slow model that tries every cell.
-- Getting the bytes to the disk and back: that each save checks the file that it replaces, which other files may be replaced, saving through crashes or beside another run, that runs on one town take turns, refusing damaged files, and reading earlier versions' files with the right color limit and no kept colors.
-- The reports and messages, including who is named in a collision or as about to be lost.
+- Getting the bytes to the disk and back: that each save checks the file that it replaces, which other files may be replaced, saving through crashes, beside another run or beside a program that replaces the town, that runs on one town take turns, refusing damaged files, and reading earlier versions' files with the right color limit and no kept colors.
+- The reports and messages, including who is named in a collision or as about to be lost, and what a protected file is said to hold.
