@@ -20,18 +20,16 @@ import ./town { Entry, Town }
 claim never uses model_file.encode except [storage.contents_of]
 
 // A house only leaves a town once it's been saved to a file of its own.
-claim before storage.save(_, _, origin) {
-  if origin is :removed(_, house) { storage.save(_, :house(house), :lifted) returned _ }
+claim before storage.save_changed_town(_, _, _, leaver) {
+  if leaver is some(house) { storage.save_lifted_house(_, house) returned _ }
 }
 
 // A command that has read a town only saves one to the same file, and over the bytes that it read.
-claim before storage.save(file, model, origin) {
-  if model is :town(_) and storage.load_town called {
-    last storage.load_town(file) returned (_, original) and origin.original() == original
-  }
+claim before storage.save_changed_town(file, original, _, _) {
+  last storage.load_town(file) returned (_, contents) and original == contents
 }
 
-claim before storage.save_built(_, _) { storage.load_town never called }
+claim before storage.save_built_town(_, _) { storage.load_town never called }
 
 // Builds a town out of children's cube houses.
 type Command =
@@ -70,7 +68,7 @@ Output is cli.Cli { out as "-o --out FILE" }
 fn make(file: cli.File, out: cli.File) -> Text {
   text = storage.read_text(file)
   house = drawing.parse(text) catch e { fail problem_in(file, "{e}") }
-  storage.save(out, :house(house), :just_made)
+  storage.save_made_house(out, house)
   report.house_summary(house)
 }
 
@@ -86,7 +84,7 @@ fn build(files: [cli.File], options: BuildOptions) -> Text {
   entries = houses.map(house => layout.apply(Entry { house }))
   kept = keeps.colors_of(options.keep)
   town = Town.build(entries, options.colors, kept) catch e { fail refused("{e}") }
-  storage.save_built(options.out, town)
+  storage.save_built_town(options.out, town)
   report.town_summary(town)
 }
 
@@ -104,7 +102,7 @@ fn update(file: cli.File, house_files: [cli.File], options: UpdateOptions) -> Te
   }
 
   town = before.updated(houses, layout, limit, kept) catch e { fail refused("{e}") }
-  storage.save(file, :town(town), :updated(original))
+  storage.save_changed_town(file, original, town)
   report.town_summary(town)
 }
 
@@ -119,8 +117,8 @@ fn remove(file: cli.File, name: Str, out: cli.File) -> Text {
   town = before.without(house.builder) catch _ { panic("the rest of a valid town is valid") }
 
   // In this order, a crash leaves the house in at least one of the files.
-  storage.save(out, :house(house), :lifted)
-  storage.save(file, :town(town), :removed(original, house))
+  storage.save_lifted_house(out, house)
+  storage.save_changed_town(file, original, town, leaver: house)
   report.town_summary(town)
 }
 
@@ -134,7 +132,7 @@ fn find_house(town: Town, name: Str, file: cli.File) -> House {
 fn lift(file: cli.File, name: Str, out: cli.File) -> Text {
   (town, _) = storage.load_town(file)
   house = find_house(town, name, file)
-  storage.save(out, :house(house), :lifted)
+  storage.save_lifted_house(out, house)
   report.house_summary(house)
 }
 
