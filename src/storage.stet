@@ -72,19 +72,11 @@ pub fn save_built_town(file: cli.File, town: Town) {
   proved require town.is_valid()
 
   contents = contents_of(:town(town))
-  io.save_new(file.path(), contents) catch e {
-    if e.reason is not :exists { fail file_error(e) }
+  was_missing = write_if_missing(file, contents) catch e { fail file_error(e) }
+  if was_missing { return }
 
-    {
-      // The name may be a link to nothing, until another run builds a town there.
-      if io.stat(file.path())?.kind != :file { return write_if_unchanged(file, none, contents) }
-    } catch failure {
-      if failure.reason is not :changed { fail file_error(failure) }
-    }
-
-    _turn = take_turn(file)
-    write_if_allowed(file, contents, existing => replacement.check_town(existing, town))
-  }
+  _turn = take_turn(file)
+  write_if_allowed(file, contents, existing => replacement.check_town(existing, town))
 }
 
 // Saves a town that was made from the bytes in `original`, which the caller read after taking its
@@ -144,6 +136,23 @@ fn write_if_allowed(file: cli.File, contents: [u8], check: readonly fn([u8]) fai
   }) catch io.Error(e) {
     fail file_error(e)
   }
+}
+
+// Returns false, and writes nothing, if there's a file already.
+fn write_if_missing(file: cli.File, contents: [u8]) -> Bool {
+  io.save_new(file.path(), contents) catch io.Error { reason: :exists, .. } {
+    return write_through_dangling_link(file, contents)
+  }
+
+  true
+}
+
+// The name is taken, but it may be a link to nothing, until another run builds a town there.
+// Returns false if it leads to a file. The write fails if it's anything else, such as a folder.
+fn write_through_dangling_link(file: cli.File, contents: [u8]) -> Bool {
+  if io.stat(file.path())?.kind == :file { return false }
+  write_if_unchanged(file, none, contents) catch io.Error { reason: :changed, .. } { return false }
+  true
 }
 
 // Fails with `changed` unless the file holds just `expected`, which is none for a missing file.
