@@ -4,7 +4,7 @@ import io
 import printf
 import ./color { max_colors }
 import ./drawing
-import ./failure { refused }
+import ./failure { problem_in, refused }
 import ./house { House }
 import ./keeps { Keeps }
 import ./model_file
@@ -13,23 +13,27 @@ import ./palette { ColorLimit }
 import ./picture
 import ./plan { Plan }
 import ./report
-import ./storage { problem_in }
+import ./storage/loading { load, load_house, load_town, read_text }
+import ./storage/locking { take_turn }
+import ./storage/saving {
+  save_built_town, save_changed_town, save_lifted_house, save_made_house, save_picture,
+}
 import ./town { Entry, Town }
 
 // A house or a town only becomes bytes where there's a proof that it can be read again.
-claim never uses model_file.encode except [storage.contents_of]
+claim never uses model_file.encode except [saving.contents_of]
 
 // A house only leaves a town once it's been saved to a file of its own.
-claim before storage.save_changed_town(_, _, _, leaver) {
-  if leaver is some(house) { storage.save_lifted_house(_, house) returned _ }
+claim before save_changed_town(_, _, _, leaver) {
+  if leaver is some(house) { save_lifted_house(_, house) returned _ }
 }
 
 // A command that has read a town only saves one to the same file, and over the bytes that it read.
-claim before storage.save_changed_town(file, original, _, _) {
-  last storage.load_town(file) returned (_, contents) and original == contents
+claim before save_changed_town(file, original, _, _) {
+  last load_town(file) returned (_, contents) and original == contents
 }
 
-claim before storage.save_built_town(_, _) { storage.load_town never called }
+claim before save_built_town(_, _) { load_town never called }
 
 // Builds a town out of children's cube houses.
 type Command =
@@ -66,32 +70,32 @@ UpdateOptions is cli.Cli { keep as "--keep COLOR" }
 Output is cli.Cli { out as "-o --out FILE" }
 
 fn make(file: cli.File, out: cli.File) -> Text {
-  text = storage.read_text(file)
+  text = read_text(file)
   house = drawing.parse(text) catch e { fail problem_in(file, "{e}") }
-  storage.save_made_house(out, house)
+  save_made_house(out, house)
   report.house_summary(house)
 }
 
 fn read_plan(given: cli.File?, builders: [Name]) -> Plan {
   file = given else return Plan {}
-  text = storage.read_text(file)
+  text = read_text(file)
   plan.parse(text, builders) catch e { fail problem_in(file, "{e}") }
 }
 
 fn build(files: [cli.File], options: BuildOptions) -> Text {
-  houses = files.map(file => storage.load_house(file))
+  houses = files.map(file => load_house(file))
   layout = read_plan(options.plan, houses.map(house => house.builder))
   entries = houses.map(house => layout.apply(Entry { house }))
   kept = keeps.colors_of(options.keep)
   town = Town.build(entries, options.colors, kept) catch e { fail refused("{e}") }
-  storage.save_built_town(options.out, town)
+  save_built_town(options.out, town)
   report.town_summary(town)
 }
 
 fn update(file: cli.File, house_files: [cli.File], options: UpdateOptions) -> Text {
-  _turn = storage.take_turn(file)
-  (before, original) = storage.load_town(file)
-  houses = house_files.map(house_file => storage.load_house(house_file))
+  _turn = take_turn(file)
+  (before, original) = load_town(file)
+  houses = house_files.map(house_file => load_house(house_file))
   builders = before.lots.map(lot => lot.house.builder) + houses.map(house => house.builder)
   layout = read_plan(options.plan, builders)
   limit = options.colors else before.color_limit
@@ -102,13 +106,13 @@ fn update(file: cli.File, house_files: [cli.File], options: UpdateOptions) -> Te
   }
 
   town = before.updated(houses, layout, limit, kept) catch e { fail refused("{e}") }
-  storage.save_changed_town(file, original, town)
+  save_changed_town(file, original, town)
   report.town_summary(town)
 }
 
 fn remove(file: cli.File, name: Str, out: cli.File) -> Text {
-  _turn = storage.take_turn(file)
-  (before, original) = storage.load_town(file)
+  _turn = take_turn(file)
+  (before, original) = load_town(file)
   house = find_house(before, name, file)
   if before.lots.size == 1 {
     fail problem_in(file, "{house.builder} is its last house, so it can't be removed")
@@ -117,8 +121,8 @@ fn remove(file: cli.File, name: Str, out: cli.File) -> Text {
   town = before.without(house.builder) catch _ { panic("the rest of a valid town is valid") }
 
   // In this order, a crash leaves the house in at least one of the files.
-  storage.save_lifted_house(out, house)
-  storage.save_changed_town(file, original, town, leaver: house)
+  save_lifted_house(out, house)
+  save_changed_town(file, original, town, leaver: house)
   report.town_summary(town)
 }
 
@@ -130,14 +134,14 @@ fn find_house(town: Town, name: Str, file: cli.File) -> House {
 }
 
 fn lift(file: cli.File, name: Str, out: cli.File) -> Text {
-  (town, _) = storage.load_town(file)
+  (town, _) = load_town(file)
   house = find_house(town, name, file)
-  storage.save_lifted_house(out, house)
+  save_lifted_house(out, house)
   report.house_summary(house)
 }
 
 fn show(file: cli.File) -> Text {
-  match storage.load(file) {
+  match load(file) {
     :house(house) => report.house_summary(house)
     :town(town) =>
       report.town_summary(town) + report.color_changes(town.palette) + report.kept_colors(town)
@@ -145,12 +149,12 @@ fn show(file: cli.File) -> Text {
 }
 
 fn draw(file: cli.File, out: cli.File) -> Text {
-  cubes = match storage.load(file) {
+  cubes = match load(file) {
     :house(house) => house.cubes()
     :town(town) => town.cubes()
   }
 
-  storage.save_picture(out, picture.svg(cubes))
+  save_picture(out, picture.svg(cubes))
   "{cubes.size.with_noun("cube", "cubes")} drawn\n"
 }
 

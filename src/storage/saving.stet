@@ -1,52 +1,13 @@
-// Reads and saves the files that the command line names.
+// Saves the commands' outputs. Each has a function of its own, which asks replacement.stet whether
+// the file may be replaced. The private functions at the end do the writing.
 import cli
 import io
-import ./failure { Failure, refused }
-import ./house { House }
-import ./model_file { Model }
-import ./replacement { Objection }
-import ./town { Town }
-
-// Puts the file's name before each line of the message.
-pub fn problem_in(file: cli.File, message: Str) -> Failure {
-  refused(message.lines().map(line => "{file.text()}: {line}").join("\n"))
-}
-
-fn file_error(error: io.Error) -> Failure {
-  Failure { kind: :file_error, message: "{error.unquoted()}" }
-}
-
-pub fn read_text(file: cli.File) -> Text {
-  io.read_text(file.path()) catch e { fail file_error(e) }
-}
-
-fn read_bytes(file: cli.File) -> List<u8> {
-  io.read(file.path()) catch e { fail file_error(e) }
-}
-
-pub fn load(file: cli.File) -> Model {
-  claim if succeeds { result.is_valid() }
-
-  decode(file, read_bytes(file))
-}
-
-fn decode(file: cli.File, contents: [u8]) -> Model {
-  claim if succeeds { result.is_valid() }
-
-  model_file.decode(contents) catch e { fail problem_in(file, "{e}") }
-}
-
-pub fn load_house(file: cli.File) -> House {
-  :house(house) = load(file) else fail problem_in(file, "it's a town, and not a house")
-  house
-}
-
-// Also returns the file's bytes, which are all that a change to this town may be saved over.
-pub fn load_town(file: cli.File) -> (Town, List<u8>) {
-  contents = read_bytes(file)
-  :town(town) = decode(file, contents) else fail problem_in(file, "it's a house, and not a town")
-  (town, contents)
-}
+import /src/failure { file_error, problem_in }
+import /src/house { House }
+import /src/model_file { Model }
+import /src/replacement { Objection }
+import /src/town { Town }
+import ./locking { take_turn }
 
 pub fn save_made_house(file: cli.File, house: House) {
   proved require house.is_valid()
@@ -98,22 +59,6 @@ pub fn save_changed_town(file: cli.File, original: [u8], town: Town, leaver: Hou
     }
 
     fail problem_in(file, "it was changed meanwhile, so run this again")
-  }
-}
-
-// Keeps other runs from changing a town, until the town is saved or the result is dropped. The lock
-// in `write_if_allowed` isn't enough, since nothing else can be written under it.
-pub fn take_turn(file: cli.File) -> io.File {
-  loop {
-    {
-      opened = io.open_to_write(file.path(), create: false)
-      opened.lock()
-
-      // A save puts a new file at the town's name, and a lock on the old one keeps nobody out.
-      if io.stat(file.path()) is some(now) and now.is_same_file(opened.stat()) { return opened }
-    } catch e {
-      fail file_error(e)
-    }
   }
 }
 
