@@ -54,7 +54,7 @@ fn refusal(message: Str) -> CommandResult {
   CommandResult { exit_code: 1, stderr: "town: {message}\n" }
 }
 
-fn kept(file: Str, holding: Str) -> CommandResult {
+fn occupied(file: Str, holding: Str) -> CommandResult {
   refusal("{file}: it holds {holding}, so choose another name")
 }
 
@@ -114,8 +114,8 @@ test "a house only replaces the same child's house" with scenarios {
   with_drawings(() => {
     expect run_command("make aino.txt -o aino.house").exit_code == 0
     saved = read_file_bytes("aino.house")
-    expect run_command("make vaino.txt -o aino.house") == kept("aino.house", "a house by Aino")
-    expect run_command("make aino.txt -o aino.txt") == kept("aino.txt", "something else")
+    expect run_command("make vaino.txt -o aino.house") == occupied("aino.house", "a house by Aino")
+    expect run_command("make aino.txt -o aino.txt") == occupied("aino.txt", "something else")
     expect read_file_bytes("aino.house") == saved
 
     write_file("aino.txt", aino + "\nmirror x")
@@ -143,7 +143,7 @@ test "each output replaces an empty file, but no other kind of file" with scenar
 
     for contents in others {
       write_file("out", contents)
-      expect run_command("{command} -o out") == kept("out", "something else")
+      expect run_command("{command} -o out") == occupied("out", "something else")
       expect read_file_bytes("out") == contents
     }
 
@@ -203,7 +203,7 @@ test "one command's output is only lost to a new version of the same work" with 
       } else if before == fresh or (later.is_new and later.work == earlier.work) {
         expect outcome.exit_code == 0 and read_file_bytes(out) == fresh
       } else {
-        expect outcome == kept(out, holding(earlier)) and read_file_bytes(out) == before
+        expect outcome == occupied(out, holding(earlier)) and read_file_bytes(out) == before
       }
     }
   })
@@ -361,7 +361,8 @@ test "lift keeps a house that its child has worked on since the town was built" 
     write_file("aino.txt", aino + "\ncube R at 0 0 1")
     expect run_command("make aino.txt -o aino.house").exit_code == 0
     newer = read_file_bytes("aino.house")
-    expect run_command("lift our.town Aino -o aino.house") == kept("aino.house", "a house by Aino")
+    expect run_command("lift our.town Aino -o aino.house")
+      == occupied("aino.house", "a house by Aino")
     expect read_file_bytes("aino.house") == newer
   })
 }
@@ -369,10 +370,11 @@ test "lift keeps a house that its child has worked on since the town was built" 
 test "files that are mixed up are refused" with scenarios {
   with_houses(() => {
     expect run_command(build_both).exit_code == 0
-    expect run_command("build -o aino.house vaino.house") == kept("aino.house", "a house by Aino")
-    expect run_command("lift our.town Aino -o our.town") == kept("our.town", "a town")
+    expect run_command("build -o aino.house vaino.house")
+      == occupied("aino.house", "a house by Aino")
+    expect run_command("lift our.town Aino -o our.town") == occupied("our.town", "a town")
     expect run_command("lift our.town Aino -o vaino.house")
-      == kept("vaino.house", "a house by Väinö")
+      == occupied("vaino.house", "a house by Väinö")
     expect run_command("build our.town -o x") == refusal("our.town: it's a town, and not a house")
     expect run_command("lift aino.house Aino -o x")
       == refusal("aino.house: it's a house, and not a town")
@@ -1066,7 +1068,7 @@ test "draw uses the town's colors, and only replaces a picture" with scenarios {
     expect run_command("{build_both} --colors 3").exit_code == 0
     expect run_command("draw our.town -o our.svg") == CommandResult { stdout: "8 cubes drawn\n" }
     expect read_file("our.svg") is some(town_svg) and not town_svg.contains("#be0a00")
-    expect run_command("draw our.town -o our.town") == kept("our.town", "a town")
+    expect run_command("draw our.town -o our.town") == occupied("our.town", "a town")
   })
 }
 

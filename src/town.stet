@@ -45,13 +45,14 @@ pub Town is Bytes {
   fn upgrade(take old: TownV1) -> Town {
     claim result.lots == old.lots and result.palette == old.palette
 
-    kept = old.palette.colors.size
-    color_limit = if kept < old.palette.slots.size { kept } else { max_colors }
+    color_count = old.palette.colors.size
+    color_limit = if color_count < old.palette.slots.size { color_count } else { max_colors }
     Town { palette: old.palette, lots: old.lots, color_limit }
   }
 }
 
-// A town from before they kept their limit. Merging stopped at that limit, which was 2 or more.
+// A town from before they remembered their limit. Merging stopped at that limit, which was 2 or
+// more.
 data TownV1 { palette: Palette, lots: List<Lot> }
   where palette.colors.size >= min(palette.slots.size, 2)
 
@@ -240,7 +241,7 @@ pub fn Town.lift(self, builder: Str) -> House? {
 
 // The children who have a house in this town and none in the other, in this town's order.
 pub fn Town.builders_missing_from(self, other: Town) -> List<Name> {
-  claim result.is_empty() == @lots.all(lot => other.lots.any(kept => kept.key() == lot.key()))
+  claim result.is_empty() == @lots.all(lot => other.lots.any(theirs => theirs.key() == lot.key()))
 
   keys = Set.of(other.lots.map(lot => lot.key()))
   @lots.filter_map(lot => if keys.has(lot.key()) { none } else { lot.house.builder })

@@ -94,7 +94,7 @@ test "solid houses have two empty cells between them" (slabs: List<Slab>, corner
   }
 }
 
-test "of two similar colors, the one with more cubes in the whole town is kept" {
+test "of two similar colors, the one with more cubes in the whole town stays" {
   (common, rare) = each((red, brick), (brick, red))
   rows: List<List<Color>> = [[rare, rare, common, window], [common], [common]]
   entries = List.filled_by(3, i => Entry { house: row_house("child {i}", rows[i]) })
