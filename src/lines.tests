@@ -1,3 +1,5 @@
+import ./samples { Space }
+
 // All that Unicode counts as the end of a line.
 table Ending          | text: Str {
   lf                  | "\n"
@@ -10,25 +12,18 @@ table Ending          | text: Str {
   paragraph_separator | "\u{2029}"
 }
 
-table Gap        | text: Str {
-  space          | " "
-  tab            | "\t"
-  no_break_space | "\u{a0}"
-  wide_space     | "\u{3000}"
-}
-
 type Content = blank | comment | row
 
-test "each line that a child sees is read by itself" (written: List<(Gap, Content, Ending)>) {
+test "each line that a child sees is read by itself" (written: List<(Space, Content, Ending)>) {
   var text = "", expected = List<Line>()
-  for index, (gap, content, ending) in written {
+  for index, (space, content, ending) in written {
     words: List<Text> = match content {
       :blank => []
       :comment => ["#", "roof"]
       :row => ["|", "R#", "{index}"]
     }
 
-    text.add("{gap.text}{words.join(gap.text)}{ending.text}")
+    text.add("{space.text}{words.join(space.text)}{ending.text}")
     if content is :row {
       expected.push(Line { number: index + 1, keyword: "|", words: ["R#", "{index}"] })
     }

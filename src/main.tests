@@ -10,7 +10,7 @@ import ./by_hand {
   Sketch, Step, assemble, free_place, paints, parts_inside, put_down, share_a_cell,
 }
 import ./cubes { Cube }
-import ./samples { SmallPoint, row_house, solid }
+import ./samples { SmallPoint, Space, black_row }
 import ./space { Bounds, Point, enclose, origin }
 
 const aino = """
@@ -677,14 +677,6 @@ test "lift finds a name with a no-break space that's pasted from its drawing" wi
   })
 }
 
-table Space | text: Str {
-  plain     | " "
-  tab       | "\t"
-  no_break  | "\u{a0}"
-  narrow    | "\u{202f}"
-  wide      | "\u{3000}"
-}
-
 type Spaces = List<Space> where it.size <= 2
 
 fn gap(spaces: Spaces) -> Text { spaces.map(space => space.text).join("") }
@@ -708,7 +700,7 @@ test "whatever names a house in its drawing names it in lift and remove" (
 
 // Saves a house as an earlier version did, whether or not `make` would take its name today.
 fn save_old_house(name: Name, file: Str) {
-  write_file(file, model_file.encode(:house(row_house(name, [solid(0, 0, 0)]))))
+  write_file(file, model_file.encode(:house(black_row(name))))
 }
 
 test "a saved house can be named, even if make would refuse its name" with scenarios {

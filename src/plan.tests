@@ -1,5 +1,5 @@
 import ./motion { mirror, quarter_turn }
-import ./samples { first_words, offers, row_house, solid }
+import ./samples { black_row, first_words, offers }
 import ./space { Point }
 
 const builders: List<Name> = ["Aino", "Eino", "Väinö"]
@@ -8,7 +8,7 @@ const builders: List<Name> = ["Aino", "Eino", "Väinö"]
 fn placements(text: Str, before: Placement = Placement {}) -> List<Placement> {
   plan = parse(text, builders)
   builders.map(name => {
-    plan.apply(Entry { house: row_house(name, [solid(0, 0, 0)]), placement: before }).placement
+    plan.apply(Entry { house: black_row(name), placement: before }).placement
   })
 }
 

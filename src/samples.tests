@@ -1,4 +1,4 @@
-// Colors and houses that several modules' tests use.
+// Colors, houses and text that several modules' tests use.
 import ./color { Color }
 import ./house { Block, House, Part }
 import ./names { Name }
@@ -17,6 +17,20 @@ pub fn glass(red: u8, green: u8, blue: u8) -> Color { Color { red, green, blue, 
 pub fn row_house(builder: Name, colors: [Color]) -> House {
   blocks = List.filled_by(colors.size, x => Block { cell: Point(x, 0, 0), color: u8(x) })
   House { builder, palette: copy colors, parts: [Part { name: "house", parent: none, blocks }] }
+}
+
+// A house for a test that doesn't care about its colors.
+pub fn black_row(builder: Name, length: Int = 1) -> House {
+  row_house(builder, List.filled(length, solid(0, 0, 0)))
+}
+
+// What a child may type or paste between two words.
+pub table Space | text: Str {
+  plain         | " "
+  tab           | "\t"
+  no_break      | "\u{a0}"
+  narrow        | "\u{202f}"
+  wide          | "\u{3000}"
 }
 
 // Each word that begins a line of a drawing or a plan, and one that doesn't.

@@ -1,13 +1,14 @@
-import ./samples { glass, row_house, solid }
-
-fn row(name: Name, length: Int) -> House { row_house(name, List.filled(length, solid(0, 0, 0))) }
+import ./samples { black_row, glass, row_house, solid }
 
 fn read_plan(text: Str) -> Plan { plan.parse(text, ["Aino", "Eino", "Onni", "Helmi"]) }
 
 // Aino's house is turned, and Eino's stands just east of it.
 fn village() -> Town {
   layout = read_plan("house Aino\nturn z 90\nat 0 0 0\nhouse Eino\nat 1 2 0")
-  Town.build([row("Aino", 2), row("Eino", 2)].map(house => layout.apply(Entry { house })), 256)
+  Town.build(
+    [black_row("Aino", 2), black_row("Eino", 2)].map(house => layout.apply(Entry { house })),
+    256,
+  )
 }
 
 fn places(town: Town) -> List<Text> { town.lots.map(lot => "{lot.house.builder} at {lot.corner}") }
@@ -18,14 +19,14 @@ test "an update with nothing in it changes nothing" {
 
 test "a new version takes over its house's corner, turns and position in the list" {
   before = village()
-  after = before.updated([row("Onni", 1), row("AINO", 9)], Plan {}, 256, [])
-  expect after.lots[..2] == [Lot { ..before.lots[0], house: row("AINO", 9) }, before.lots[1]]
+  after = before.updated([black_row("Onni"), black_row("AINO", 9)], Plan {}, 256, [])
+  expect after.lots[..2] == [Lot { ..before.lots[0], house: black_row("AINO", 9) }, before.lots[1]]
   expect places(after)[2] == "Onni at 5 0 0"
 }
 
 test "free places are given last, in the list's order, and around the houses that are standing" {
   layout = read_plan("house Helmi\nat -9 -9 5\nhouse Aino\nanywhere")
-  town = village().updated([row("Onni", 1), row("Helmi", 1)], layout, 256, [])
+  town = village().updated([black_row("Onni"), black_row("Helmi")], layout, 256, [])
   expect places(town) == ["Aino at -9 -6 0", "Eino at 1 2 0", "Onni at -6 -9 0", "Helmi at -9 -9 5"]
 }
 
@@ -38,23 +39,23 @@ test "if every house may go anywhere, the first goes to the origin" {
 
 test "a house that was turned into a free place takes the room of its turned box" {
   layout = read_plan("house Aino\nanywhere\nturn z 90\nhouse Eino\nanywhere")
-  town = village().updated([row("Aino", 9)], layout, 256, [])
+  town = village().updated([black_row("Aino", 9)], layout, 256, [])
   expect places(town) == ["Aino at 0 0 0", "Eino at 3 0 0"]
 }
 
 test "a new version that grows into its neighbor is refused" {
   layout = read_plan("house Eino\nat 0 2 0")
-  expect village().updated([row("Aino", 3)], layout, 256, []) fails :collisions([
+  expect village().updated([black_row("Aino", 3)], layout, 256, []) fails :collisions([
     "Aino and Eino collide in 1 cell, first at 0 2 0",
   ])
 }
 
 test "a name can't be given twice, whether or not it's in the town" {
   town = village()
-  expect town.updated([row("aino", 1), row("AINO", 1)], Plan {}, 256, []) fails :same_builder(
+  expect town.updated([black_row("aino"), black_row("AINO")], Plan {}, 256, []) fails :same_builder(
     "AINO"
   )
-  expect town.updated([row("Onni", 1), row("ONNI", 1)], Plan {}, 256, []) fails :same_builder(
+  expect town.updated([black_row("Onni"), black_row("ONNI")], Plan {}, 256, []) fails :same_builder(
     "ONNI"
   )
 }
@@ -63,9 +64,9 @@ test "a free place may be at the edge of the grid, but not past it" {
   last = (1 << 31) - 1
   near = read_plan("house Aino\nat {last - 3} 0 0")
   too_near = read_plan("house Aino\nat {last - 2} 0 0")
-  town = Town.build([Entry { house: row("Aino", 1) }], 256)
-  expect town.updated([row("Onni", 1)], near, 256, []).lots[1].corner == Point(last, 0, 0)
-  expect town.updated([row("Onni", 1)], too_near, 256, []) fails :no_room("Onni")
+  town = Town.build([Entry { house: black_row("Aino") }], 256)
+  expect town.updated([black_row("Onni")], near, 256, []).lots[1].corner == Point(last, 0, 0)
+  expect town.updated([black_row("Onni")], too_near, 256, []) fails :no_room("Onni")
 }
 
 test "merged colors come back once they fit" {
