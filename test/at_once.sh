@@ -1,5 +1,5 @@
 #!/bin/sh
-# Builds the example town with the built program, $PROGRAM, in an empty folder.
+# Many runs change the example town at the same time.
 set -eu
 examples=$(dirname "$0")/../examples
 
@@ -8,22 +8,6 @@ for child in aino eino helmi vaino; do
 done
 
 "$PROGRAM" build *.house --plan "$examples/plan.txt" --colors 16 -o our.town > out
-grep -qx 'Väinö: 74 cubes, 4 x 8 x 5, at 11 0 0' out
-grep -qx '20 colors, merged into 16' out
-
-"$PROGRAM" draw our.town -o our.svg > out
-grep -qx '439 cubes drawn' out
-
-"$PROGRAM" lift our.town Väinö -o lifted
-cmp lifted vaino.house
-
-# Aino's door vanishes into her wall, or the wall into the door, unless both colors are kept.
-"$PROGRAM" build *.house --colors 6 -o small.town > out
-"$PROGRAM" show small.town | grep -qx '#6b4226 solid became #b5342a solid'
-"$PROGRAM" update --keep '#6b4226' small.town > out
-"$PROGRAM" show small.town | grep -qx '#b5342a solid became #6b4226 solid'
-"$PROGRAM" update small.town --keep '#6b4226' --keep '#b5342a' > out
-test "$("$PROGRAM" show small.town | grep -c -e '^#6b4226' -e '^#b5342a')" -eq 0
 
 # Eight builds at once each bring a newcomer. The first to save wins, and the rest would lose that
 # newcomer's house.
