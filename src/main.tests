@@ -9,61 +9,13 @@ import tasks
 import ./by_hand {
   Sketch, Step, assemble, free_place, paints, parts_inside, put_down, share_a_cell,
 }
+import ./commands/machine {
+  aino, build_both, lifted, make_house, make_row, occupied, refusal, run_make, vaino, with_drawings,
+  with_houses, with_no_files, would_lose,
+}
 import ./cubes { Cube }
 import ./samples { SmallPoint, Space, black_row }
 import ./space { Bounds, Point, enclose, origin }
-
-const aino = """
-  house Aino
-  color R #c80000
-  color w #c80000 glass
-  | RRRw
-  part porch
-    move 0 1 0
-    turn z 90
-    | Rw
-  end
-  """
-
-const vaino = """
-  house Väinö
-  color r #be0a00
-  color B blue
-  | rB
-  """
-
-// Runs a test's commands on a machine that has two drawings.
-fn with_drawings(scene: fn()) {
-  scenarios.run(main, autostart: false, files: [("aino.txt", aino), ("vaino.txt", vaino)], scene)
-}
-
-// The same, with both drawings made into houses.
-fn with_houses(scene: fn()) {
-  with_drawings(() => {
-    for name in ["aino", "vaino"] {
-      expect run_command("make {name}.txt -o {name}.house").exit_code == 0
-    }
-
-    scene()
-  })
-}
-
-const build_both = "build aino.house vaino.house -o our.town"
-
-fn refusal(message: Str) -> CommandResult {
-  CommandResult { exit_code: 1, stderr: "town: {message}\n" }
-}
-
-fn occupied(file: Str, holding: Str) -> CommandResult {
-  refusal("{file}: it holds {holding}, so choose another name")
-}
-
-fn would_lose(file: Str, builders: [Str]) -> CommandResult {
-  lines = builders.map(
-    name => "town: {file}: {name} would be lost, so give that house too or choose another file\n"
-  )
-  CommandResult { exit_code: 1, stderr: lines.join("") }
-}
 
 test "make saves a house, or says why not" with scenarios {
   with_drawings(() => {
@@ -72,8 +24,7 @@ test "make saves a house, or says why not" with scenarios {
     expect run_command("make eino.txt -o eino.house")
       == CommandResult { exit_code: 2, stderr: "town: eino.txt: no such file or folder\n" }
 
-    write_file("eino.txt", "house Eino\n| R")
-    expect run_command("make eino.txt -o eino.house")
+    expect run_make("eino", "house Eino\n| R")
       == refusal("eino.txt: line 2: the letter R has no color yet")
     expect read_file_bytes("eino.house") is none
   })
@@ -85,27 +36,24 @@ test "make refuses a name that would turn one child into two" with scenarios {
     ("Aino\u{200b}", "the name has an invisible character, so type it again"),
   )
   with_drawings(() => {
-    write_file("typed.txt", "house {name}\ncolor R red\n| RR\n")
-    expect run_command("make typed.txt -o typed.house") == refusal("typed.txt: line 1: {message}")
+    expect run_make("typed", "house {name}\ncolor R red\n| RR\n")
+      == refusal("typed.txt: line 1: {message}")
     expect read_file_bytes("typed.house") is none
   })
 }
 
 test "make names the line that puts a second cube in a cell of its own part" with scenarios {
   with_drawings(() => {
-    write_file(
-      "twice.txt",
-      "house Eino\ncolor R red\n| RR\npart porch\n  move 5 0 0\n  cube R at 1 0 0\n  | RR\nend\n",
-    )
-    expect run_command("make twice.txt -o twice.house")
+    text =
+      "house Eino\ncolor R red\n| RR\npart porch\n  move 5 0 0\n  cube R at 1 0 0\n  | RR\nend\n"
+    expect run_make("twice", text)
       == refusal("twice.txt: line 7: this part already has a cube at 1 0 0")
   })
 }
 
 test "a drawing can't send codes to the terminal" with scenarios {
   with_drawings(() => {
-    write_file("eino.txt", "house Eino\ncolor R \u{1b}[8mred")
-    expect run_command("make eino.txt -o eino.house")
+    expect run_make("eino", "house Eino\ncolor R \u{1b}[8mred")
       == refusal("eino.txt: line 2: \u{fffd}[8mred isn't a color like red or #ff0000")
   })
 }
@@ -118,17 +66,13 @@ test "a house only replaces the same child's house" with scenarios {
     expect run_command("make aino.txt -o aino.txt") == occupied("aino.txt", "something else")
     expect read_file_bytes("aino.house") == saved
 
-    write_file("aino.txt", aino + "\nmirror x")
-    expect run_command("make aino.txt -o aino.house").exit_code == 0
+    make_house("aino", aino + "\nmirror x")
     expect read_file_bytes("aino.house") != saved
   })
 }
 
 test "a child may change how their name is capitalized" with scenarios {
-  with_houses(() => {
-    write_file("vaino.txt", vaino.replace("Väinö", "VÄINÖ"))
-    expect run_command("make vaino.txt -o vaino.house").exit_code == 0
-  })
+  with_houses(() => { make_house("vaino", vaino.replace("Väinö", "VÄINÖ")) })
 }
 
 test "each output replaces an empty file, but no other kind of file" with scenarios {
@@ -260,8 +204,7 @@ test "a town has room for 256 colors, unless it's told otherwise" with scenarios
       text.add("color {letter} #{x.hex(6)}\ncube {letter} at {x} 0 0\n")
     }
 
-    write_file("eino.txt", text)
-    expect run_command("make eino.txt -o eino.house").exit_code == 0
+    make_house("eino", text)
     expect run_command("build eino.house -o our.town").stdout
       .ends_with("256 colors, none changed\n")
   })
@@ -269,14 +212,14 @@ test "a town has room for 256 colors, unless it's told otherwise" with scenarios
 
 test "every collision gets a line of its own" with scenarios {
   with_drawings(() => {
-    write_file("eino.txt", "house Eino\ncolor R red\n| RR\npart a\n| R\nend\npart b\n| .R\nend")
-    expect run_command("make eino.txt -o eino.house") == CommandResult {
-      exit_code: 1,
-      stderr: """
-        town: eino.txt: the parts house and a collide in 1 cell, first at 0 0 0
-        town: eino.txt: the parts house and b collide in 1 cell, first at 1 0 0\n
-        """,
-    }
+    expect run_make("eino", "house Eino\ncolor R red\n| RR\npart a\n| R\nend\npart b\n| .R\nend")
+      == CommandResult {
+        exit_code: 1,
+        stderr: """
+          town: eino.txt: the parts house and a collide in 1 cell, first at 0 0 0
+          town: eino.txt: the parts house and b collide in 1 cell, first at 1 0 0\n
+          """,
+      }
   })
 }
 
@@ -358,8 +301,7 @@ test "lift gives back the very file, after a turn, a mirror and a merge" with sc
 test "lift keeps a house that its child has worked on since the town was built" with scenarios {
   with_houses(() => {
     expect run_command(build_both).exit_code == 0
-    write_file("aino.txt", aino + "\ncube R at 0 0 1")
-    expect run_command("make aino.txt -o aino.house").exit_code == 0
+    make_house("aino", aino + "\ncube R at 0 0 1")
     newer = read_file_bytes("aino.house")
     expect run_command("lift our.town Aino -o aino.house")
       == occupied("aino.house", "a house by Aino")
@@ -396,12 +338,8 @@ test "a refusal doesn't advise deleting the only copy of a town or a house" with
 }
 
 test "a newcomer's house doesn't replace everybody else's" with scenarios {
-  scenarios.run(main, autostart: false, () => {
-    for name in ["Aino", "Eino", "Helmi", "Väinö", "Onni"] {
-      write_file("drawing.txt", "house {name}\ncolor R red\n| R")
-      expect run_command("make drawing.txt -o {name}.house").exit_code == 0
-    }
-
+  with_no_files(() => {
+    for name in ["Aino", "Eino", "Helmi", "Väinö", "Onni"] { make_row(name) }
     everybody = "Aino.house Eino.house Helmi.house Väinö.house"
     expect run_command("build {everybody} -o our.town").exit_code == 0
     saved = read_file_bytes("our.town")
@@ -414,13 +352,10 @@ test "a newcomer's house doesn't replace everybody else's" with scenarios {
 }
 
 test "a town is built again from changed houses, but not with one left out" with scenarios {
-  scenarios.run(main, autostart: false, () => {
-    write_file("aino.txt", "house Aino\ncolor R red\n| RR\n")
-    write_file("vaino.txt", "house Väinö\ncolor B blue\n| B\n| B\n")
-    write_file("bigger.txt", "house VÄINÖ\ncolor B blue\ncolor w white glass\n| BBB www\n")
-    expect run_command("make aino.txt -o aino.house")
+  with_no_files(() => {
+    expect run_make("aino", "house Aino\ncolor R red\n| RR\n")
       == CommandResult { stdout: "Aino: 2 cubes, 1 part, 1 color, 2 x 1 x 1\n" }
-    expect run_command("make vaino.txt -o vaino.house")
+    expect run_make("vaino", "house Väinö\ncolor B blue\n| B\n| B\n")
       == CommandResult { stdout: "Väinö: 2 cubes, 1 part, 1 color, 1 x 2 x 1\n" }
     summary = """
       Aino: 2 cubes, 2 x 1 x 1, at 0 0 0
@@ -431,7 +366,7 @@ test "a town is built again from changed houses, but not with one left out" with
     expect run_command("build aino.house -o our.town") == would_lose("our.town", ["Väinö"])
     expect run_command("show our.town") == CommandResult { stdout: summary }
 
-    expect run_command("make bigger.txt -o vaino.house")
+    expect run_make("vaino", "house VÄINÖ\ncolor B blue\ncolor w white glass\n| BBB www\n")
       == CommandResult { stdout: "VÄINÖ: 6 cubes, 1 part, 2 colors, 3 x 1 x 2\n" }
     expect run_command("build vaino.house aino.house -o our.town") == CommandResult {
       stdout: """
@@ -466,9 +401,8 @@ fn Visit.name(self) -> Str { @pupil.spellings[@spelling] }
 fn prepare(meeting: Meeting) -> Text {
   var command = "build --plan plan.txt", text = ""
   for number, visit in meeting.visits {
-    write_file("drawing.txt", "house {visit.name()}\ncolor R #{Int(visit.shade).hex(6)}\n| RR")
     write_file("{number}.house", "")
-    expect run_command("make drawing.txt -o {number}.house").exit_code == 0
+    make_house("{number}", "house {visit.name()}\ncolor R #{Int(visit.shade).hex(6)}\n| RR")
     command.add(" {number}.house")
     if visit.corner is some(corner) { text.add("house {visit.name()}\nat {corner.point()}\n") }
   }
@@ -479,7 +413,7 @@ fn prepare(meeting: Meeting) -> Text {
 
 test "a build does as it would to a new file, unless a house would be lost" (term: Term)
     with scenarios {
-  scenarios.run(main, autostart: false, () => {
+  with_no_files(() => {
     var residents = List<Visit>()
     for week, meeting in term {
       command = prepare(meeting)
@@ -510,13 +444,12 @@ test "a build does as it would to a new file, unless a house would be lost" (ter
 test "of two builds at once that each bring a newcomer, one waits for the other" with scenarios {
   has_old_town = each(false, true)
   with_houses(() => {
-    write_file("onni.txt", "house Onni\ncolor R red\n| R")
-    expect run_command("make onni.txt -o onni.house").exit_code == 0
+    make_row("Onni")
     if has_old_town {
       expect run_command("build aino.house -o our.town").exit_code == 0
     }
 
-    check_concurrent(build_both, "build aino.house onni.house -o our.town")
+    check_concurrent(build_both, "build aino.house Onni.house -o our.town")
   })
 }
 
@@ -525,12 +458,6 @@ test "whatever fails, the town is the old one or the new one" with scenarios {
     expect run_command("build aino.house -o our.town").exit_code == 0
     check_all_or_nothing(build_both)
   })
-}
-
-// Makes NAME.house, which is a row of red cubes.
-fn make_row(name: Str, length: Int = 1) {
-  write_file("drawing.txt", "house {name}\ncolor R red\n| {"R".repeat(length)}")
-  expect run_command("make drawing.txt -o {name}.house").exit_code == 0
 }
 
 test "update says why it refuses, and leaves the town as it was" with scenarios {
@@ -611,15 +538,12 @@ test "whatever fails, an update is made whole or not at all" with scenarios {
 }
 
 test "a town grows from week to week" with scenarios {
-  scenarios.run(main, autostart: false, () => {
-    write_file("aino.txt", "house Aino\ncolor R red\n| RR\n")
-    write_file("vaino.txt", "house Väinö\ncolor B blue\ncolor N navy\n| BBB\n| B.N\n")
-    write_file("bigger.txt", "house AINO\ncolor R red\n| RRRRR\n")
+  with_no_files(() => {
     write_file("turn.txt", "house väinö\nturn z 90\n")
     write_file("move.txt", "house Aino\nanywhere\n")
-    expect run_command("make aino.txt -o aino.house")
+    expect run_make("aino", "house Aino\ncolor R red\n| RR\n")
       == CommandResult { stdout: "Aino: 2 cubes, 1 part, 1 color, 2 x 1 x 1\n" }
-    expect run_command("make vaino.txt -o vaino.house")
+    expect run_make("vaino", "house Väinö\ncolor B blue\ncolor N navy\n| BBB\n| B.N\n")
       == CommandResult { stdout: "Väinö: 5 cubes, 1 part, 2 colors, 3 x 2 x 1\n" }
     first = "Aino: 2 cubes, 2 x 1 x 1, at 0 0 0\n"
     expect run_command("build aino.house --colors 2 -o our.town")
@@ -629,7 +553,7 @@ test "a town grows from week to week" with scenarios {
     expect run_command("update our.town vaino.house --plan turn.txt")
       == CommandResult { stdout: "{first}{second}3 colors, merged into 2\n" }
 
-    expect run_command("make bigger.txt -o aino.house")
+    expect run_make("aino", "house AINO\ncolor R red\n| RRRRR\n")
       == CommandResult { stdout: "AINO: 5 cubes, 1 part, 1 color, 5 x 1 x 1\n" }
     expect run_command("update our.town aino.house")
       == refusal("AINO and Väinö collide in 1 cell, first at 4 0 0")
@@ -667,10 +591,9 @@ test "remove refuses what lift does, and leaves the town as it was" with scenari
 }
 
 test "lift finds a name with a no-break space that's pasted from its drawing" with scenarios {
-  scenarios.run(main, autostart: false, () => {
-    write_file("aino.txt", "house Aino\u{a0}K.\ncolor R red\n| RR\n")
+  with_no_files(() => {
     summary = CommandResult { stdout: "Aino K.: 2 cubes, 1 part, 1 color, 2 x 1 x 1\n" }
-    expect run_command("make aino.txt -o aino.house") == summary
+    expect run_make("aino", "house Aino\u{a0}K.\ncolor R red\n| RR\n") == summary
     expect run_command("build aino.house -o our.town")
       == CommandResult { stdout: "Aino K.: 2 cubes, 2 x 1 x 1, at 0 0 0\n1 color, none changed\n" }
     expect run_command("lift our.town 'Aino\u{a0}K.' -o lifted.house") == summary
@@ -688,8 +611,7 @@ test "whatever names a house in its drawing names it in lift and remove" (
 ) with scenarios {
   name = "{gap(before)}Aino{gap(between)}K.{gap(after)}"
   with_houses(() => {
-    write_file("typed.txt", "house {name}\ncolor R red\n| R")
-    expect run_command("make typed.txt -o typed.house").exit_code == 0
+    make_house("typed", "house {name}\ncolor R red\n| R")
     alone = run_command("build aino.house -o our.town")
     expect run_command("update our.town typed.house").exit_code == 0
     expect lifted(name) == read_file_bytes("typed.house")
@@ -722,7 +644,7 @@ test "a saved house can be named, even if make would refuse its name" with scena
 
 test "a house that was saved with a no-break space in its name is still found by it"
     with scenarios {
-  scenarios.run(main, autostart: false, () => {
+  with_no_files(() => {
     save_old_house("Aino K.", "plain.house")
     save_old_house("Aino\u{a0}K.", "old.house")
     expect run_command("build plain.house old.house -o our.town").exit_code == 0
@@ -916,13 +838,6 @@ fn expect_all_succeed(terminals: [List<Text>]) {
   expect outcomes.all(terminal => terminal.all(outcome => outcome.exit_code == 0))
 }
 
-// The file that `lift` gives for a house in our.town.
-fn lifted(name: Str) -> List<u8>? {
-  write_file("lifted", "")
-  if run_command("lift our.town '{name}' -o lifted").exit_code != 0 { return none }
-  read_file_bytes("lifted")
-}
-
 test "show lists a town's houses, and the colors that changed" with scenarios {
   with_houses(() => {
     summary = run_command("{build_both} --colors 3").stdout
@@ -934,15 +849,12 @@ test "show lists a town's houses, and the colors that changed" with scenarios {
 }
 
 test "a town keeps the colors that matter" with scenarios {
-  scenarios.run(main, autostart: false, () => {
-    write_file(
-      "aino.txt",
+  with_no_files(() => {
+    expect run_make(
+      "aino",
       "house Aino\ncolor W red\ncolor D #cc0000\ncolor N navy\ncolor B blue\n| WWDW\n| NNB.\n",
-    )
-    write_file("eino.txt", "house Eino\ncolor R #dd0000\n| RRRR\n")
-    expect run_command("make aino.txt -o aino.house")
-      == CommandResult { stdout: "Aino: 7 cubes, 1 part, 4 colors, 4 x 2 x 1\n" }
-    expect run_command("make eino.txt -o eino.house")
+    ) == CommandResult { stdout: "Aino: 7 cubes, 1 part, 4 colors, 4 x 2 x 1\n" }
+    expect run_make("eino", "house Eino\ncolor R #dd0000\n| RRRR\n")
       == CommandResult { stdout: "Eino: 4 cubes, 1 part, 1 color, 4 x 1 x 1\n" }
 
     first = "Aino: 7 cubes, 4 x 2 x 1, at 0 0 0\n"
@@ -1094,11 +1006,10 @@ fn make_houses(club: Club) -> List<Child> {
   for child in club {
     var text = "house {builders.size}\n"
     for number, paint in paints { text.add("color {number} {paint}\n") }
-    write_file("drawing.txt", text + part_lines(child.sketches, 0))
+    made = run_make("{builders.size}", text + part_lines(child.sketches, 0))
 
     cubes = assemble(child.sketches)
     is_house = not cubes.is_empty() and not share_a_cell(cubes)
-    made = run_command("make drawing.txt -o {builders.size}.house")
     expect made.exit_code == if is_house { 0 } else { 1 }
     if not is_house { continue }
 
@@ -1129,7 +1040,7 @@ fn Child.cubes_at(self, corner: Point, owner: Size) -> List<Cube> {
 }
 
 test "every cube gets from its drawing to where hands would put it" (club: Club) with scenarios {
-  scenarios.run(main, autostart: false, () => {
+  with_no_files(() => {
     builders = make_houses(club)
     if builders.is_empty() { return }
     built = build_town(builders)
@@ -1202,13 +1113,9 @@ fn Cabin.make(self) -> Text {
   var text = "house {@name()}\n"
   text.add("color A #{Int(@shades.0).hex(6)}\ncolor B #{Int(@shades.1).hex(6)}\n")
   for (cell, letter) in @cells() { text.add("cube {letter} at {cell}\n") }
-  file = "{@pupil.name}-{@spelling}-{@arms.0}-{@arms.1}-{@shades.0}-{@shades.1}.house"
-  if read_file_bytes(file) is none {
-    write_file("drawing.txt", text)
-    expect run_command("make drawing.txt -o {file}").exit_code == 0
-  }
-
-  file
+  stem = "{@pupil.name}-{@spelling}-{@arms.0}-{@arms.1}-{@shades.0}-{@shades.1}"
+  if read_file_bytes("{stem}.house") is none { make_house(stem, text) }
+  "{stem}.house"
 }
 
 fn Resident.cubes(self) -> List<Cube> {
@@ -1297,7 +1204,7 @@ fn build_afresh(town: [Resident], limit: Int, kept: [u8]) -> CommandResult {
 
 test "a town that changes is the one that hands would build afresh" (first: Cabin, year: Year)
     with scenarios {
-  scenarios.run(main, autostart: false, () => {
+  with_no_files(() => {
     var town: List<Resident> = [Resident { cabin: first, corner: origin }], limit = 3
     var kept = List<u8>(), shades = shades_of([first])
     for week in year {
@@ -1354,32 +1261,29 @@ test "a town that changes is the one that hands would build afresh" (first: Cabi
 // An earlier version wrote these files. A change that isn't meant to alter them mustn't.
 const two_houses = embed "golden/two_houses/"
 
+const with_porch = """
+    house Aino
+    color R red
+    color w red glass
+    | RRRR
+    part porch
+      turn z 90
+      move 4 0 0
+      | RR ww
+      part lamp
+        cube w at 0 0 2
+      end
+    end\n
+    """
+
 test "two drawings become a town and a picture, with the very bytes that they had before"
     with scenarios {
-  scenarios.run(main, autostart: false, () => {
-    write_file(
-      "aino.txt",
-      """
-        house Aino
-        color R red
-        color w red glass
-        | RRRR
-        part porch
-          turn z 90
-          move 4 0 0
-          | RR ww
-          part lamp
-            cube w at 0 0 2
-          end
-        end\n
-        """,
-    )
-    write_file("eino.txt", "house Eino\ncolor B blue\ncolor N navy\n| BBN\n")
+  with_no_files(() => {
     write_file("clash.txt", "house Aino\nmirror x\nat 0 0 0\nhouse Eino\nat 0 0 2\n")
     write_file("plan.txt", "house Aino\nmirror x\nat -3 1 0\nhouse Eino\nturn y 90\n")
-    expect run_command("make aino.txt -o aino.house")
+    expect run_make("aino", with_porch)
       == CommandResult { stdout: "Aino: 9 cubes, 3 parts, 2 colors, 5 x 2 x 3\n" }
-    expect run_command("make eino.txt -o eino.house")
+    expect run_make("eino", "house Eino\ncolor B blue\ncolor N navy\n| BBN\n")
       == CommandResult { stdout: "Eino: 3 cubes, 1 part, 2 colors, 3 x 1 x 1\n" }
 
     summary = """
