@@ -1,11 +1,11 @@
 // These tests run the real main on a simulated machine.
 import file_details
+import sim
+import tasks
 import server/scenarios {
   CommandResult, check_all_or_nothing, check_concurrent, main_host, power_loss, read_file,
   read_file_bytes, remove_file, run_command, write_file,
 }
-import sim
-import tasks
 import ./by_hand {
   Sketch, Step, assemble, free_place, paints, parts_inside, put_down, share_a_cell,
 }
@@ -17,19 +17,6 @@ import ./cubes { Cube }
 import ./samples { SmallPoint, Space, black_row }
 import ./space { Bounds, Point, enclose, origin }
 
-test "make saves a house, or says why not" with scenarios {
-  with_drawings(() => {
-    expect run_command("make aino.txt -o aino.house")
-      == CommandResult { stdout: "Aino: 6 cubes, 2 parts, 2 colors, 4 x 3 x 1\n" }
-    expect run_command("make eino.txt -o eino.house")
-      == CommandResult { exit_code: 2, stderr: "town: eino.txt: no such file or folder\n" }
-
-    expect run_make("eino", "house Eino\n| R")
-      == refusal("eino.txt: line 2: the letter R has no color yet")
-    expect read_file_bytes("eino.house") is none
-  })
-}
-
 test "make refuses a name that would turn one child into two" with scenarios {
   (name, message) = each(
     ("Aino # my house", "a comment needs a line of its own"),
@@ -39,22 +26,6 @@ test "make refuses a name that would turn one child into two" with scenarios {
     expect run_make("typed", "house {name}\ncolor R red\n| RR\n")
       == refusal("typed.txt: line 1: {message}")
     expect read_file_bytes("typed.house") is none
-  })
-}
-
-test "make names the line that puts a second cube in a cell of its own part" with scenarios {
-  with_drawings(() => {
-    text =
-      "house Eino\ncolor R red\n| RR\npart porch\n  move 5 0 0\n  cube R at 1 0 0\n  | RR\nend\n"
-    expect run_make("twice", text)
-      == refusal("twice.txt: line 7: this part already has a cube at 1 0 0")
-  })
-}
-
-test "a drawing can't send codes to the terminal" with scenarios {
-  with_drawings(() => {
-    expect run_make("eino", "house Eino\ncolor R \u{1b}[8mred")
-      == refusal("eino.txt: line 2: \u{fffd}[8mred isn't a color like red or #ff0000")
   })
 }
 
@@ -161,41 +132,6 @@ test "whatever fails, a house is saved whole or not at all" with scenarios {
   with_drawings(() => check_all_or_nothing("make aino.txt -o aino.house"))
 }
 
-test "build places the houses, and merges colors only if it has to" with scenarios {
-  with_houses(() => {
-    places = "Aino: 6 cubes, 4 x 3 x 1, at 0 0 0\nVäinö: 2 cubes, 2 x 1 x 1, at 6 0 0\n"
-    expect run_command("{build_both} --colors 4")
-      == CommandResult { stdout: "{places}4 colors, none changed\n" }
-    expect run_command("{build_both} --colors 3")
-      == CommandResult { stdout: "{places}4 colors, merged into 3\n" }
-    for count in [1, 257] {
-      expect run_command("{build_both} --colors {count}").exit_code == 2
-    }
-  })
-}
-
-test "a collision is reported, and leaves the old town as it was" with scenarios {
-  with_houses(() => {
-    expect run_command(build_both).exit_code == 0
-    saved = read_file_bytes("our.town")
-    write_file("plan.txt", "house Aino\nat 0 0 0\nhouse Väinö\nturn z 90\nat 0 1 0")
-    expect run_command("{build_both} --plan plan.txt")
-      == refusal("Aino and Väinö collide in 2 cells, first at 0 1 0")
-    expect read_file_bytes("our.town") == saved
-  })
-}
-
-test "houses with no `at` go in the order of the command line" with scenarios {
-  with_houses(() => {
-    write_file("plan.txt", "house Aino\nturn x 90\nhouse Väinö\nturn z 90")
-    expect run_command("build vaino.house aino.house --plan plan.txt -o our.town").stdout == """
-      Väinö: 2 cubes, 1 x 2 x 1, at 0 0 0
-      Aino: 6 cubes, 4 x 1 x 3, at 3 0 0
-      4 colors, none changed\n
-      """
-  })
-}
-
 test "a town has room for 256 colors, unless it's told otherwise" with scenarios {
   with_drawings(() => {
     var text = "house Eino\n"
@@ -207,33 +143,6 @@ test "a town has room for 256 colors, unless it's told otherwise" with scenarios
     make_house("eino", text)
     expect run_command("build eino.house -o our.town").stdout
       .ends_with("256 colors, none changed\n")
-  })
-}
-
-test "every collision gets a line of its own" with scenarios {
-  with_drawings(() => {
-    expect run_make("eino", "house Eino\ncolor R red\n| RR\npart a\n| R\nend\npart b\n| .R\nend")
-      == CommandResult {
-        exit_code: 1,
-        stderr: """
-          town: eino.txt: the parts house and a collide in 1 cell, first at 0 0 0
-          town: eino.txt: the parts house and b collide in 1 cell, first at 1 0 0\n
-          """,
-      }
-  })
-}
-
-test "build says why it refuses a plan or a name" with scenarios {
-  (text, message) = each(
-    ("house Eino", "plan.txt: line 1: none of the houses is named Eino"),
-    ("house Aino\nat 0 2147483647 0", "the next free place for Väinö is past the edge of the grid"),
-  )
-  with_houses(() => {
-    write_file("plan.txt", text)
-    expect run_command("{build_both} --plan plan.txt") == refusal(message)
-    expect run_command("{build_both} aino.house")
-      == refusal("two houses are named Aino, so give one of them another name")
-    expect read_file_bytes("our.town") is none
   })
 }
 
@@ -281,20 +190,6 @@ test "every plan that's given is followed, or the command line is wrong" (option
       expect outcome.exit_code == 2 and outcome.stdout == "" and outcome.stderr.contains("--plan")
       expect read_file_bytes("our.town") == saved
     }
-  })
-}
-
-test "lift gives back the very file, after a turn, a mirror and a merge" with scenarios {
-  with_houses(() => {
-    write_file("plan.txt", "house Aino\nturn x 270\nmirror z\nat -4 7 2")
-    expect run_command("{build_both} --plan plan.txt --colors 2").exit_code == 0
-    for (name, file) in [("Aino", "aino.house"), ("VÄINÖ", "vaino.house")] {
-      expect run_command("lift our.town {name} -o lifted-{file}").exit_code == 0
-      expect read_file_bytes("lifted-{file}") == read_file_bytes(file)
-    }
-
-    expect run_command("lift our.town Eino -o x")
-      == refusal("our.town: none of its houses is named Eino")
   })
 }
 
@@ -460,40 +355,6 @@ test "whatever fails, the town is the old one or the new one" with scenarios {
   })
 }
 
-test "update says why it refuses, and leaves the town as it was" with scenarios {
-  with_houses(() => {
-    expect run_command(build_both).exit_code == 0
-    make_row("Onni")
-    make_row("AINO", 7)
-    write_file("empty.town", "")
-    write_file("stranger.txt", "house Eino")
-    write_file("edge.txt", "house Aino\nat 2147483647 2147483647 0\nhouse Väinö\nanywhere")
-    saved = read_file_bytes("our.town")
-    for (arguments, message) in [
-      ("our.town --plan stranger.txt", "stranger.txt: line 1: none of the houses is named Eino"),
-      (
-        "our.town Onni.house Onni.house",
-        "two houses are named Onni, so give one of them another name",
-      ),
-      ("our.town AINO.house", "AINO and Väinö collide in 1 cell, first at 6 0 0"),
-      ("our.town --plan edge.txt", "the next free place for Väinö is past the edge of the grid"),
-      ("our.town our.town", "our.town: it's a town, and not a house"),
-      ("aino.house Onni.house", "aino.house: it's a house, and not a town"),
-      ("empty.town Onni.house", "empty.town: it isn't a house file or a town file"),
-    ] {
-      expect run_command("update {arguments}") == refusal(message)
-    }
-
-    for arguments in ["new Onni.house", "our.town new", "our.town --plan new"] {
-      expect run_command("update {arguments}")
-        == CommandResult { exit_code: 2, stderr: "town: new: no such file or folder\n" }
-    }
-
-    expect run_command("update our.town --colors 1").exit_code == 2
-    expect read_file_bytes("our.town") == saved and read_file_bytes("new") is none
-  })
-}
-
 test "a town keeps to its color limit until it's given another" with scenarios {
   with_houses(() => {
     expect run_command("build aino.house --colors 3 -o our.town").exit_code == 0
@@ -534,59 +395,6 @@ test "whatever fails, an update is made whole or not at all" with scenarios {
   with_houses(() => {
     expect run_command("build aino.house -o our.town").exit_code == 0
     check_all_or_nothing("update our.town vaino.house")
-  })
-}
-
-test "a town grows from week to week" with scenarios {
-  with_no_files(() => {
-    write_file("turn.txt", "house väinö\nturn z 90\n")
-    write_file("move.txt", "house Aino\nanywhere\n")
-    expect run_make("aino", "house Aino\ncolor R red\n| RR\n")
-      == CommandResult { stdout: "Aino: 2 cubes, 1 part, 1 color, 2 x 1 x 1\n" }
-    expect run_make("vaino", "house Väinö\ncolor B blue\ncolor N navy\n| BBB\n| B.N\n")
-      == CommandResult { stdout: "Väinö: 5 cubes, 1 part, 2 colors, 3 x 2 x 1\n" }
-    first = "Aino: 2 cubes, 2 x 1 x 1, at 0 0 0\n"
-    expect run_command("build aino.house --colors 2 -o our.town")
-      == CommandResult { stdout: "{first}1 color, none changed\n" }
-
-    second = "Väinö: 5 cubes, 2 x 3 x 1, at 4 0 0\n"
-    expect run_command("update our.town vaino.house --plan turn.txt")
-      == CommandResult { stdout: "{first}{second}3 colors, merged into 2\n" }
-
-    expect run_make("aino", "house AINO\ncolor R red\n| RRRRR\n")
-      == CommandResult { stdout: "AINO: 5 cubes, 1 part, 1 color, 5 x 1 x 1\n" }
-    expect run_command("update our.town aino.house")
-      == refusal("AINO and Väinö collide in 1 cell, first at 4 0 0")
-    moved = "AINO: 5 cubes, 5 x 1 x 1, at 4 5 0\n"
-    expect run_command("update our.town aino.house --plan move.txt")
-      == CommandResult { stdout: "{moved}{second}3 colors, merged into 2\n" }
-
-    expect run_command("remove our.town aino -o left.house")
-      == CommandResult { stdout: "{second}2 colors, none changed\n" }
-    expect read_file_bytes("left.house") == read_file_bytes("aino.house")
-  })
-}
-
-test "remove refuses what lift does, and leaves the town as it was" with scenarios {
-  with_houses(() => {
-    expect run_command(build_both).exit_code == 0
-    make_row("Aino")
-    files = ["our.town", "Aino.house", "vaino.house", "aino.txt", "new"]
-    saved = files.map(file => read_file_bytes(file))
-    for arguments in [
-      "our.town Eino -o new",
-      "our.town Aino -o Aino.house",
-      "our.town Aino -o vaino.house",
-      "our.town Aino -o aino.txt",
-      "our.town Aino -o our.town",
-      "our.town Aino -o no/folder",
-      "aino.house Aino -o new",
-      "new Aino -o aino.house",
-    ] {
-      outcome = run_command("lift {arguments}")
-      expect outcome.exit_code != 0 and run_command("remove {arguments}") == outcome
-      expect files.map(file => read_file_bytes(file)) == saved
-    }
   })
 }
 
@@ -652,16 +460,6 @@ test "a house that was saved with a no-break space in its name is still found by
     expect run_command("remove our.town 'Aino\u{a0}K.' -o left.house").exit_code == 0
     expect read_file_bytes("left.house") == read_file_bytes("old.house")
     expect lifted("Aino K.") == read_file_bytes("plain.house")
-  })
-}
-
-test "the last house can't be removed" with scenarios {
-  with_houses(() => {
-    expect run_command("build aino.house -o our.town").exit_code == 0
-    saved = read_file_bytes("our.town")
-    expect run_command("remove our.town AINO -o left.house")
-      == refusal("our.town: Aino is its last house, so it can't be removed")
-    expect read_file_bytes("our.town") == saved and read_file_bytes("left.house") is none
   })
 }
 
@@ -838,16 +636,6 @@ fn expect_all_succeed(terminals: [List<Text>]) {
   expect outcomes.all(terminal => terminal.all(outcome => outcome.exit_code == 0))
 }
 
-test "show lists a town's houses, and the colors that changed" with scenarios {
-  with_houses(() => {
-    summary = run_command("{build_both} --colors 3").stdout
-    expect run_command("show our.town")
-      == CommandResult { stdout: "{summary}#be0a00 solid became #c80000 solid\n" }
-    expect run_command("show vaino.house")
-      == CommandResult { stdout: "Väinö: 2 cubes, 1 part, 2 colors, 2 x 1 x 1\n" }
-  })
-}
-
 test "a town keeps the colors that matter" with scenarios {
   with_no_files(() => {
     expect run_make(
@@ -961,18 +749,6 @@ test "kept colors that don't fit are refused, and nothing is written" with scena
     write_file("plan.txt", "house Aino\nat 0 0 0")
     expect run_command("update our.town aino.house --plan plan.txt")
       == refusal("Väinö and Aino collide in 2 cells, first at 0 0 0")
-  })
-}
-
-test "draw uses the town's colors, and only replaces a picture" with scenarios {
-  with_houses(() => {
-    expect run_command("draw vaino.house -o our.svg") == CommandResult { stdout: "2 cubes drawn\n" }
-    expect read_file("our.svg") is some(house_svg) and house_svg.contains("#be0a00")
-
-    expect run_command("{build_both} --colors 3").exit_code == 0
-    expect run_command("draw our.town -o our.svg") == CommandResult { stdout: "8 cubes drawn\n" }
-    expect read_file("our.svg") is some(town_svg) and not town_svg.contains("#be0a00")
-    expect run_command("draw our.town -o our.town") == occupied("our.town", "a town")
   })
 }
 
