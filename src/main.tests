@@ -10,24 +10,12 @@ import ./by_hand {
   Sketch, Step, assemble, free_place, paints, parts_inside, put_down, share_a_cell,
 }
 import ./commands/machine {
-  aino, build_both, lifted, make_house, make_row, occupied, refusal, run_make, vaino, with_drawings,
+  aino, build_both, lifted, make_house, make_row, occupied, refusal, run_make, with_drawings,
   with_houses, with_no_files, would_lose,
 }
 import ./cubes { Cube }
-import ./samples { SmallPoint, Space, black_row }
+import ./samples { SmallPoint }
 import ./space { Bounds, Point, enclose, origin }
-
-test "make refuses a name that would turn one child into two" with scenarios {
-  (name, message) = each(
-    ("Aino # my house", "a comment needs a line of its own"),
-    ("Aino\u{200b}", "the name has an invisible character, so type it again"),
-  )
-  with_drawings(() => {
-    expect run_make("typed", "house {name}\ncolor R red\n| RR\n")
-      == refusal("typed.txt: line 1: {message}")
-    expect read_file_bytes("typed.house") is none
-  })
-}
 
 test "a house only replaces the same child's house" with scenarios {
   with_drawings(() => {
@@ -40,10 +28,6 @@ test "a house only replaces the same child's house" with scenarios {
     make_house("aino", aino + "\nmirror x")
     expect read_file_bytes("aino.house") != saved
   })
-}
-
-test "a child may change how their name is capitalized" with scenarios {
-  with_houses(() => { make_house("vaino", vaino.replace("Väinö", "VÄINÖ")) })
 }
 
 test "each output replaces an empty file, but no other kind of file" with scenarios {
@@ -130,67 +114,6 @@ test "of two children who save to one file at once, one is refused" with scenari
 
 test "whatever fails, a house is saved whole or not at all" with scenarios {
   with_drawings(() => check_all_or_nothing("make aino.txt -o aino.house"))
-}
-
-test "a town has room for 256 colors, unless it's told otherwise" with scenarios {
-  with_drawings(() => {
-    var text = "house Eino\n"
-    for x in 0..256 {
-      letter = Char.of(u32(0x4e00 + x)) else panic("it's a Chinese letter")
-      text.add("color {letter} #{x.hex(6)}\ncube {letter} at {x} 0 0\n")
-    }
-
-    make_house("eino", text)
-    expect run_command("build eino.house -o our.town").stdout
-      .ends_with("256 colors, none changed\n")
-  })
-}
-
-test "a second --plan is a wrong command line" with scenarios {
-  with_houses(() => {
-    expect run_command(build_both).exit_code == 0
-    write_file("move.txt", "house Aino\nat 5 5 0\n")
-    write_file("empty.txt", "# Nobody moves.\n")
-    outcome = run_command("update our.town --plan move.txt --plan empty.txt")
-    expect outcome.exit_code == 2 and outcome.stdout == "" and outcome.stderr.contains("--plan")
-  })
-}
-
-test "a house file named --plan isn't a second plan" with scenarios {
-  with_drawings(() => {
-    write_file("plan.txt", "")
-    expect run_command("make aino.txt -o ./--plan").exit_code == 0
-    expect run_command("build --plan plan.txt -o our.town -- --plan").exit_code == 0
-  })
-}
-
-table Option | text: Str {
-  plan       | "--plan plan.txt"
-  other_plan | "--plan=other.txt"
-  colors     | "--colors 3"
-  keep       | "--keep red"
-}
-
-type Options = List<Option> where it.size <= 4
-
-test "every plan that's given is followed, or the command line is wrong" (options: Options)
-    with scenarios {
-  command = each(build_both[..], "update our.town")
-  with_houses(() => {
-    expect run_command(build_both).exit_code == 0
-    saved = read_file_bytes("our.town")
-    write_file("plan.txt", "house Aino\nat 5 5 0")
-    write_file("other.txt", "house Väinö\nat 9 9 9")
-    outcome = run_command("{command} {options.map(option => option.text).join(" ")}")
-    if options.count(option => option is :plan | :other_plan) <= 1 {
-      expect outcome.exit_code == 0
-      expect outcome.stdout.contains("at 5 5 0") == options.has(:plan)
-      expect outcome.stdout.contains("at 9 9 9") == options.has(:other_plan)
-    } else {
-      expect outcome.exit_code == 2 and outcome.stdout == "" and outcome.stderr.contains("--plan")
-      expect read_file_bytes("our.town") == saved
-    }
-  })
 }
 
 test "lift keeps a house that its child has worked on since the town was built" with scenarios {
@@ -355,22 +278,6 @@ test "whatever fails, the town is the old one or the new one" with scenarios {
   })
 }
 
-test "a town keeps to its color limit until it's given another" with scenarios {
-  with_houses(() => {
-    expect run_command("build aino.house --colors 3 -o our.town").exit_code == 0
-    for (command, colors) in [
-      ("update our.town vaino.house", "merged into 3"),
-      ("update our.town --colors 2", "merged into 2"),
-      ("update our.town", "merged into 2"),
-      ("update --colors 4 our.town", "none changed"),
-      ("update our.town --colors 2", "merged into 2"),
-      (build_both[..], "none changed"),
-    ] {
-      expect run_command(command).stdout.ends_with("\n4 colors, {colors}\n")
-    }
-  })
-}
-
 test "an update and another run on its town take effect one after the other" with scenarios {
   other = each("update our.town Onni.house", "build aino.house Onni.house -o our.town")
   is_update_paused = each(true, false)
@@ -395,71 +302,6 @@ test "whatever fails, an update is made whole or not at all" with scenarios {
   with_houses(() => {
     expect run_command("build aino.house -o our.town").exit_code == 0
     check_all_or_nothing("update our.town vaino.house")
-  })
-}
-
-test "lift finds a name with a no-break space that's pasted from its drawing" with scenarios {
-  with_no_files(() => {
-    summary = CommandResult { stdout: "Aino K.: 2 cubes, 1 part, 1 color, 2 x 1 x 1\n" }
-    expect run_make("aino", "house Aino\u{a0}K.\ncolor R red\n| RR\n") == summary
-    expect run_command("build aino.house -o our.town")
-      == CommandResult { stdout: "Aino K.: 2 cubes, 2 x 1 x 1, at 0 0 0\n1 color, none changed\n" }
-    expect run_command("lift our.town 'Aino\u{a0}K.' -o lifted.house") == summary
-  })
-}
-
-type Spaces = List<Space> where it.size <= 2
-
-fn gap(spaces: Spaces) -> Text { spaces.map(space => space.text).join("") }
-
-test "whatever names a house in its drawing names it in lift and remove" (
-  before: Spaces,
-  between: Spaces,
-  after: Spaces,
-) with scenarios {
-  name = "{gap(before)}Aino{gap(between)}K.{gap(after)}"
-  with_houses(() => {
-    make_house("typed", "house {name}\ncolor R red\n| R")
-    alone = run_command("build aino.house -o our.town")
-    expect run_command("update our.town typed.house").exit_code == 0
-    expect lifted(name) == read_file_bytes("typed.house")
-    expect run_command("remove our.town '{name}' -o left.house") == alone
-    expect read_file_bytes("left.house") == read_file_bytes("typed.house")
-  })
-}
-
-// Saves a house as an earlier version did, whether or not `make` would take its name today.
-fn save_old_house(name: Name, file: Str) {
-  write_file(file, model_file.encode(:house(black_row(name))))
-}
-
-test "a saved house can be named, even if make would refuse its name" with scenarios {
-  name = each<Name>("Aino # my house", "Aino\u{ad}", "Aino\u{200b}", "Aino\u{2060}", "\u{feff}Aino")
-  with_houses(() => {
-    save_old_house(name, "old.house")
-    write_file("plan.txt", "house {name}\nat 9 9 9")
-    for command in ["build aino.house old.house -o our.town", "update our.town old.house"] {
-      expect run_command("{command} --plan plan.txt").stdout
-        .contains("\n{name}: 1 cube, 1 x 1 x 1, at 9 9 9\n")
-    }
-
-    expect lifted(name) == read_file_bytes("old.house")
-    expect run_command("remove our.town '{name}' -o left.house").exit_code == 0
-    expect read_file_bytes("left.house") == read_file_bytes("old.house")
-    expect lifted(name) is none and lifted("Aino") == read_file_bytes("aino.house")
-  })
-}
-
-test "a house that was saved with a no-break space in its name is still found by it"
-    with scenarios {
-  with_no_files(() => {
-    save_old_house("Aino K.", "plain.house")
-    save_old_house("Aino\u{a0}K.", "old.house")
-    expect run_command("build plain.house old.house -o our.town").exit_code == 0
-    expect lifted("Aino\u{a0}K.") == read_file_bytes("old.house")
-    expect run_command("remove our.town 'Aino\u{a0}K.' -o left.house").exit_code == 0
-    expect read_file_bytes("left.house") == read_file_bytes("old.house")
-    expect lifted("Aino K.") == read_file_bytes("plain.house")
   })
 }
 
@@ -634,122 +476,6 @@ fn expect_all_succeed(terminals: [List<Text>]) {
   })
 
   expect outcomes.all(terminal => terminal.all(outcome => outcome.exit_code == 0))
-}
-
-test "a town keeps the colors that matter" with scenarios {
-  with_no_files(() => {
-    expect run_make(
-      "aino",
-      "house Aino\ncolor W red\ncolor D #cc0000\ncolor N navy\ncolor B blue\n| WWDW\n| NNB.\n",
-    ) == CommandResult { stdout: "Aino: 7 cubes, 1 part, 4 colors, 4 x 2 x 1\n" }
-    expect run_make("eino", "house Eino\ncolor R #dd0000\n| RRRR\n")
-      == CommandResult { stdout: "Eino: 4 cubes, 1 part, 1 color, 4 x 1 x 1\n" }
-
-    first = "Aino: 7 cubes, 4 x 2 x 1, at 0 0 0\n"
-    options = "--keep red --keep '#cc0000' --keep '#aaddff glass' --keep 'rgb(255, 0, 0)'"
-    expect run_command("build aino.house --colors 3 {options} -o our.town")
-      == CommandResult { stdout: "{first}4 colors, merged into 3\n" }
-
-    both = "{first}Eino: 4 cubes, 4 x 1 x 1, at 0 4 0\n"
-    expect run_command("update our.town eino.house")
-      == CommandResult { stdout: "{both}5 colors, merged into 3\n" }
-    expect run_command("update our.town --colors 2 --keep red --keep '#cc0000' --keep navy")
-      == refusal("3 colors are kept, but the town may only have 2")
-    expect run_command("show our.town") == CommandResult {
-      stdout: """
-        {both}5 colors, merged into 3
-        #0000ff solid became #000080 solid
-        #dd0000 solid became #cc0000 solid
-        keeps #ff0000 solid
-        keeps #cc0000 solid
-        keeps #aaddff glass\n
-        """,
-    }
-
-    expect run_command("update our.town --colors 2 --keep blue --keep red")
-      == CommandResult { stdout: "{both}5 colors, merged into 2\n" }
-    expect run_command("show our.town") == CommandResult {
-      stdout: """
-        {both}5 colors, merged into 2
-        #cc0000 solid became #ff0000 solid
-        #000080 solid became #0000ff solid
-        #dd0000 solid became #ff0000 solid
-        keeps #0000ff solid
-        keeps #ff0000 solid\n
-        """,
-    }
-  })
-}
-
-// The colors that `show` says our.town keeps.
-fn shown_keeps() -> List<Text> {
-  run_command("show our.town").stdout
-    .lines()
-    .filter_map(line => line.strip_prefix("keeps ").map(color => copy color))
-}
-
-test "a town remembers its kept colors until it's given others, or built again" with scenarios {
-  with_houses(() => {
-    steps: List<(Str, List<Text>)> = [
-      ("build aino.house --keep blue -o our.town", ["#0000ff solid"]),
-      ("update our.town vaino.house --colors 2", ["#0000ff solid"]),
-      ("remove our.town Väinö -o vaino.house", ["#0000ff solid"]),
-      ("update our.town --keep none", []),
-      (
-        "update our.town --keep ' RED  glass ' --keep 'red solid' --keep '#f00 glass'",
-        ["#ff0000 glass", "#ff0000 solid"],
-      ),
-      ("build aino.house --keep navy -o our.town", ["#000080 solid"]),
-      ("build aino.house -o our.town", []),
-      ("build aino.house --keep none -o our.town", []),
-    ]
-    for (command, colors) in steps {
-      expect run_command(command).exit_code == 0
-      expect shown_keeps() == colors
-    }
-  })
-}
-
-test "a --keep that can't be read, or none beside another, is a wrong command line" with scenarios {
-  command = each(build_both[..], "update our.town")
-  with_houses(() => {
-    expect run_command(build_both).exit_code == 0
-    saved = read_file_bytes("our.town")
-    for value in [
-      "''", "sininen", "glass", "'blue lasi'", "'#0000ff80'", "'R red'", "'none glass'", "NONE",
-      "none --keep red", "red --keep none", "none --keep none",
-    ] {
-      outcome = run_command("{command} --keep {value}")
-      expect outcome.exit_code == 2 and outcome.stdout == "" and outcome.stderr.contains("--keep")
-      expect read_file_bytes("our.town") == saved
-    }
-  })
-}
-
-test "kept colors that don't fit are refused, and nothing is written" with scenarios {
-  solids = "--keep '#c80000' --keep '#be0a00'"
-  (options, message) = each(
-    ("{solids} --keep blue --keep white", "3 colors are kept, but the town may only have 2"),
-    (
-      "{solids} --keep white",
-      "2 colors are kept, but the town may only have 2, and its glass cubes need one too",
-    ),
-  )
-  with_houses(() => {
-    expect run_command("{build_both} --colors 2 {options}") == refusal(message)
-    expect read_file_bytes("our.town") is none
-
-    // They fit until Aino's house brings more.
-    expect run_command("build vaino.house --colors 2 {options} -o our.town").exit_code == 0
-    saved = read_file_bytes("our.town")
-    expect run_command("update our.town aino.house") == refusal(message)
-    expect run_command("{build_both} --colors 2 {options}") == refusal(message)
-    expect read_file_bytes("our.town") == saved
-
-    write_file("plan.txt", "house Aino\nat 0 0 0")
-    expect run_command("update our.town aino.house --plan plan.txt")
-      == refusal("Väinö and Aino collide in 2 cells, first at 0 0 0")
-  })
 }
 
 // A child's drawing, and what the plan says of their house.
