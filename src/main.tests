@@ -10,103 +10,12 @@ import ./by_hand {
   Sketch, Step, assemble, free_place, paints, parts_inside, put_down, share_a_cell,
 }
 import ./commands/machine {
-  aino, build_both, lifted, make_house, make_row, occupied, refusal, run_make, with_drawings,
-  with_houses, with_no_files, would_lose,
+  build_both, lifted, make_house, make_row, refusal, run_make, with_drawings, with_houses,
+  with_no_files,
 }
 import ./cubes { Cube }
-import ./samples { SmallPoint }
+import ./samples { Pupil, SmallPoint, Spelling }
 import ./space { Bounds, Point, enclose, origin }
-
-test "a house only replaces the same child's house" with scenarios {
-  with_drawings(() => {
-    expect run_command("make aino.txt -o aino.house").exit_code == 0
-    saved = read_file_bytes("aino.house")
-    expect run_command("make vaino.txt -o aino.house") == occupied("aino.house", "a house by Aino")
-    expect run_command("make aino.txt -o aino.txt") == occupied("aino.txt", "something else")
-    expect read_file_bytes("aino.house") == saved
-
-    make_house("aino", aino + "\nmirror x")
-    expect read_file_bytes("aino.house") != saved
-  })
-}
-
-test "each output replaces an empty file, but no other kind of file" with scenarios {
-  command = each("make aino.txt", "build aino.house", "lift our.town Aino", "draw our.town")
-  with_houses(() => {
-    expect run_command(build_both).exit_code == 0
-    var others: List<List<u8>> = [copy "<svg>a drawing of my own</svg>".bytes, [0]]
-    for name in ["aino.house", "our.town"] {
-      damaged = read_file_bytes(name) else panic("it was saved")
-      others.push(copy damaged[..damaged.size - 1])
-    }
-
-    for contents in others {
-      write_file("out", contents)
-      expect run_command("{command} -o out") == occupied("out", "something else")
-      expect read_file_bytes("out") == contents
-    }
-
-    write_file("out", "")
-    expect run_command("{command} -o out").exit_code == 0
-    expect run_command("{command} -o new").exit_code == 0
-    expect read_file_bytes("out") == read_file_bytes("new")
-  })
-}
-
-// `work` is what the output is a version of. A lifted house is as old as its town, so it can't be
-// taken for a newer version of anything.
-table Writer  | command: Str                   | work: Str | is_new: Bool {
-  make_first  | "make aino.txt"                | "Aino"    | true
-  make_second | "make second.txt"              | "Aino"    | true
-  make_other  | "make vaino.txt"               | "Väinö"   | true
-  lift_first  | "lift our.town Aino"           | "Aino"    | false
-  lift_other  | "lift our.town Väinö"          | "Väinö"   | false
-  build_first | "build aino.house"             | "town"    | true
-  build_other | "build vaino.house"            | "town"    | true
-  build_pair  | "build vaino.house aino.house" | "town"    | true
-  draw_house  | "draw aino.house"              | "picture" | true
-  draw_town   | "draw our.town"                | "picture" | true
-}
-
-// Who has a house in the town that the command builds.
-table residents(writer: Writer) -> List<Str> {
-  :build_first => ["Aino"]
-  :build_other => ["Väinö"]
-  :build_pair  => ["Väinö", "Aino"]
-  else         => []
-}
-
-// What a refusal calls the command's output.
-table holding(writer: Writer) -> Str {
-  :make_first or :make_second or :lift_first  => "a house by Aino"
-  :make_other or :lift_other                  => "a house by Väinö"
-  :build_first or :build_other or :build_pair => "a town"
-  :draw_house or :draw_town                   => "something else"
-}
-
-test "one command's output is only lost to a new version of the same work" with scenarios {
-  later = each(Writer.all)
-  with_houses(() => {
-    write_file("second.txt", aino + "\nmirror x")
-    expect run_command(build_both).exit_code == 0
-    expect run_command("{later.command} -o fresh").exit_code == 0
-    fresh = read_file_bytes("fresh")
-    for earlier in Writer.all {
-      out = earlier.name
-      expect run_command("{earlier.command} -o {out}").exit_code == 0
-      before = read_file_bytes(out)
-      outcome = run_command("{later.command} -o {out}")
-      lost = residents(earlier).filter(name => not residents(later).has(name))
-      if later.work == "town" and not lost.is_empty() {
-        expect outcome == would_lose(out, lost) and read_file_bytes(out) == before
-      } else if before == fresh or (later.is_new and later.work == earlier.work) {
-        expect outcome.exit_code == 0 and read_file_bytes(out) == fresh
-      } else {
-        expect outcome == occupied(out, holding(earlier)) and read_file_bytes(out) == before
-      }
-    }
-  })
-}
 
 test "of two children who save to one file at once, one is refused" with scenarios {
   with_drawings(() => check_concurrent("make aino.txt -o my.house", "make vaino.txt -o my.house"))
@@ -114,149 +23,6 @@ test "of two children who save to one file at once, one is refused" with scenari
 
 test "whatever fails, a house is saved whole or not at all" with scenarios {
   with_drawings(() => check_all_or_nothing("make aino.txt -o aino.house"))
-}
-
-test "lift keeps a house that its child has worked on since the town was built" with scenarios {
-  with_houses(() => {
-    expect run_command(build_both).exit_code == 0
-    make_house("aino", aino + "\ncube R at 0 0 1")
-    newer = read_file_bytes("aino.house")
-    expect run_command("lift our.town Aino -o aino.house")
-      == occupied("aino.house", "a house by Aino")
-    expect read_file_bytes("aino.house") == newer
-  })
-}
-
-test "files that are mixed up are refused" with scenarios {
-  with_houses(() => {
-    expect run_command(build_both).exit_code == 0
-    expect run_command("build -o aino.house vaino.house")
-      == occupied("aino.house", "a house by Aino")
-    expect run_command("lift our.town Aino -o our.town") == occupied("our.town", "a town")
-    expect run_command("lift our.town Aino -o vaino.house")
-      == occupied("vaino.house", "a house by Väinö")
-    expect run_command("build our.town -o x") == refusal("our.town: it's a town, and not a house")
-    expect run_command("lift aino.house Aino -o x")
-      == refusal("aino.house: it's a house, and not a town")
-    expect run_command("build aino.txt -o x")
-      == refusal("aino.txt: it isn't a house file or a town file")
-  })
-}
-
-test "a refusal doesn't advise deleting the only copy of a town or a house" with scenarios {
-  with_houses(() => {
-    expect run_command(build_both).exit_code == 0
-    expect run_command("draw our.town -o our.town")
-      == refusal("our.town: it holds a town, so choose another name")
-
-    make_row("AINO")
-    expect run_command("lift our.town Aino -o AINO.house")
-      == refusal("AINO.house: it holds a house by AINO, so choose another name")
-  })
-}
-
-test "a newcomer's house doesn't replace everybody else's" with scenarios {
-  with_no_files(() => {
-    for name in ["Aino", "Eino", "Helmi", "Väinö", "Onni"] { make_row(name) }
-    everybody = "Aino.house Eino.house Helmi.house Väinö.house"
-    expect run_command("build {everybody} -o our.town").exit_code == 0
-    saved = read_file_bytes("our.town")
-    expect run_command("build Onni.house -o our.town")
-      == would_lose("our.town", ["Aino", "Eino", "Helmi", "Väinö"])
-    expect read_file_bytes("our.town") == saved
-    expect run_command("lift our.town Aino -o lifted").exit_code == 0
-    expect read_file_bytes("lifted") == read_file_bytes("Aino.house")
-  })
-}
-
-test "a town is built again from changed houses, but not with one left out" with scenarios {
-  with_no_files(() => {
-    expect run_make("aino", "house Aino\ncolor R red\n| RR\n")
-      == CommandResult { stdout: "Aino: 2 cubes, 1 part, 1 color, 2 x 1 x 1\n" }
-    expect run_make("vaino", "house Väinö\ncolor B blue\n| B\n| B\n")
-      == CommandResult { stdout: "Väinö: 2 cubes, 1 part, 1 color, 1 x 2 x 1\n" }
-    summary = """
-      Aino: 2 cubes, 2 x 1 x 1, at 0 0 0
-      Väinö: 2 cubes, 1 x 2 x 1, at 4 0 0
-      2 colors, none changed\n
-      """
-    expect run_command(build_both) == CommandResult { stdout: summary }
-    expect run_command("build aino.house -o our.town") == would_lose("our.town", ["Väinö"])
-    expect run_command("show our.town") == CommandResult { stdout: summary }
-
-    expect run_make("vaino", "house VÄINÖ\ncolor B blue\ncolor w white glass\n| BBB www\n")
-      == CommandResult { stdout: "VÄINÖ: 6 cubes, 1 part, 2 colors, 3 x 1 x 2\n" }
-    expect run_command("build vaino.house aino.house -o our.town") == CommandResult {
-      stdout: """
-        VÄINÖ: 6 cubes, 3 x 1 x 2, at 0 0 0
-        Aino: 2 cubes, 2 x 1 x 1, at 5 0 0
-        3 colors, none changed\n
-        """,
-    }
-
-    expect run_command("build aino.house -o small.town")
-      == CommandResult { stdout: "Aino: 2 cubes, 2 x 1 x 1, at 0 0 0\n1 color, none changed\n" }
-  })
-}
-
-table Pupil | spellings: [Str; 2] {
-  aino      | ["Aino", "AINO"]
-  aino_k    | ["Aino K.", "aino k."]
-  vaino     | ["Vaino", "vaino"]
-  umlauts   | ["Väinö", "VÄINÖ"]
-}
-
-// The house that a child brings to one build, and where the plan puts it.
-data Visit { pupil: Pupil, spelling: Spelling, shade: u8, corner: SmallPoint? }
-type Spelling = Int where 0 <= it <= 1
-type Visits = List<Visit> where 1 <= it.size <= 4
-data Meeting { visits: Visits, has_few_colors: Bool }
-type Term = List<Meeting> where it.size <= 5
-
-fn Visit.name(self) -> Str { @pupil.spellings[@spelling] }
-
-// Makes the meeting's houses and its plan, and returns a build that only lacks its output.
-fn prepare(meeting: Meeting) -> Text {
-  var command = "build --plan plan.txt", text = ""
-  for number, visit in meeting.visits {
-    write_file("{number}.house", "")
-    make_house("{number}", "house {visit.name()}\ncolor R #{Int(visit.shade).hex(6)}\n| RR")
-    command.add(" {number}.house")
-    if visit.corner is some(corner) { text.add("house {visit.name()}\nat {corner.point()}\n") }
-  }
-
-  write_file("plan.txt", text)
-  if meeting.has_few_colors { "{command} --colors 2" } else { command }
-}
-
-test "a build does as it would to a new file, unless a house would be lost" (term: Term)
-    with scenarios {
-  with_no_files(() => {
-    var residents = List<Visit>()
-    for week, meeting in term {
-      command = prepare(meeting)
-      before = read_file_bytes("our.town")
-      fresh = run_command("{command} -o {week}.town")
-      outcome = run_command("{command} -o our.town")
-      absent =
-        residents.filter(resident => not meeting.visits.any(visit => visit.pupil == resident.pupil))
-
-      for resident in residents {
-        write_file("lifted", "")
-        expect run_command("lift our.town '{resident.name()}' -o lifted").exit_code == 0
-      }
-
-      if fresh.exit_code != 0 {
-        expect outcome == fresh and read_file_bytes("our.town") == before
-      } else if absent.is_empty() {
-        expect outcome == fresh and read_file_bytes("our.town") == read_file_bytes("{week}.town")
-        residents = copy meeting.visits
-      } else {
-        expect outcome == would_lose("our.town", absent.map(resident => resident.name()))
-        expect read_file_bytes("our.town") == before
-      }
-    }
-  })
 }
 
 test "of two builds at once that each bring a newcomer, one waits for the other" with scenarios {

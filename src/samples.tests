@@ -24,6 +24,16 @@ pub fn black_row(builder: Name, length: Int = 1) -> House {
   row_house(builder, List.filled(length, solid(0, 0, 0)))
 }
 
+// With so few children, generated tests often name the same one twice.
+pub table Pupil | spellings: [Str; 2] {
+  aino          | ["Aino", "AINO"]
+  aino_k        | ["Aino K.", "aino k."]
+  vaino         | ["Vaino", "vaino"]
+  umlauts       | ["Väinö", "VÄINÖ"]
+}
+
+pub type Spelling = Int where 0 <= it <= 1
+
 // What a child may type or paste between two words.
 pub table Space | text: Str {
   plain         | " "
