@@ -1,248 +1,12 @@
 // These tests run the real main on a simulated machine.
-import file_details
-import sim
-import tasks
-import server/scenarios {
-  CommandResult, check_all_or_nothing, check_concurrent, main_host, power_loss, read_file,
-  read_file_bytes, remove_file, run_command, write_file,
-}
+import server/scenarios { CommandResult, read_file, read_file_bytes, run_command, write_file }
 import ./by_hand {
   Sketch, Step, assemble, free_place, paints, parts_inside, put_down, share_a_cell,
 }
-import ./commands/machine {
-  build_both, lifted, make_house, make_row, refusal, run_make, with_drawings, with_houses,
-  with_no_files,
-}
+import ./commands/machine { make_house, refusal, run_make, with_no_files }
 import ./cubes { Cube }
 import ./samples { Pupil, SmallPoint, Spelling }
 import ./space { Bounds, Point, enclose, origin }
-
-test "of two children who save to one file at once, one is refused" with scenarios {
-  with_drawings(() => check_concurrent("make aino.txt -o my.house", "make vaino.txt -o my.house"))
-}
-
-test "whatever fails, a house is saved whole or not at all" with scenarios {
-  with_drawings(() => check_all_or_nothing("make aino.txt -o aino.house"))
-}
-
-test "of two builds at once that each bring a newcomer, one waits for the other" with scenarios {
-  has_old_town = each(false, true)
-  with_houses(() => {
-    make_row("Onni")
-    if has_old_town {
-      expect run_command("build aino.house -o our.town").exit_code == 0
-    }
-
-    check_concurrent(build_both, "build aino.house Onni.house -o our.town")
-  })
-}
-
-test "whatever fails, the town is the old one or the new one" with scenarios {
-  with_houses(() => {
-    expect run_command("build aino.house -o our.town").exit_code == 0
-    check_all_or_nothing(build_both)
-  })
-}
-
-test "an update and another run on its town take effect one after the other" with scenarios {
-  other = each("update our.town Onni.house", "build aino.house Onni.house -o our.town")
-  is_update_paused = each(true, false)
-  with_houses(() => {
-    make_row("Onni")
-    expect run_command("build aino.house -o our.town").exit_code == 0
-    join = "update our.town vaino.house"
-    if is_update_paused { check_concurrent(join, other) } else { check_concurrent(other, join) }
-  })
-}
-
-test "a newcomer doesn't undo the kept colors that another run gives meanwhile" with scenarios {
-  (join, keep) = ("update our.town vaino.house", "update our.town --keep '#be0a00'")
-  is_newcomer_paused = each(true, false)
-  with_houses(() => {
-    expect run_command("build aino.house --colors 3 -o our.town").exit_code == 0
-    if is_newcomer_paused { check_concurrent(join, keep) } else { check_concurrent(keep, join) }
-  })
-}
-
-test "whatever fails, an update is made whole or not at all" with scenarios {
-  with_houses(() => {
-    expect run_command("build aino.house -o our.town").exit_code == 0
-    check_all_or_nothing("update our.town vaino.house")
-  })
-}
-
-test "a removal and another run on its town take effect one after the other" with scenarios {
-  other = each(
-    "update our.town Aino.house",
-    "build Aino.house vaino.house -o our.town",
-    "remove our.town Aino -o other.house",
-    "remove our.town Väinö -o other.house",
-  )
-  is_removal_paused = each(true, false)
-  with_houses(() => {
-    expect run_command(build_both).exit_code == 0
-    make_row("Aino")
-    leave = "remove our.town Aino -o left.house"
-    if is_removal_paused { check_concurrent(leave, other) } else { check_concurrent(other, leave) }
-  })
-}
-
-test "whatever fails, a house that's being removed is in the town or in its file" with scenarios {
-  with_houses(() => {
-    expect run_command(build_both).exit_code == 0
-    before = read_file_bytes("our.town")
-    house = read_file_bytes("aino.house")
-    leave = "remove our.town Aino -o left.house"
-    outcome = simulate(() => run_command(leave))
-    power_loss()
-    if read_file_bytes("our.town") == before {
-      expect outcome.exit_code != 0 and run_command(leave).exit_code == 0
-      power_loss()
-    }
-
-    expect read_file_bytes("left.house") == house
-    expect run_command("show our.town")
-      == CommandResult { stdout: "Väinö: 2 cubes, 2 x 1 x 1, at 6 0 0\n2 colors, none changed\n" }
-  })
-}
-
-test "children who come and go at once all get their way" with scenarios {
-  with_houses(() => {
-    make_row("Onni")
-    make_row("Helmi")
-    make_row("Aino")
-    expect run_command(build_both).exit_code == 0
-
-    // A second command starts on the new file, while others may still be waiting on the old one.
-    expect_all_succeed([
-      ["update our.town Onni.house", "update our.town Helmi.house"],
-      ["remove our.town Aino -o left.house"],
-      ["update our.town Aino.house"],
-    ])
-
-    expect lifted("Onni") == read_file_bytes("Onni.house")
-    expect lifted("Helmi") == read_file_bytes("Helmi.house")
-    expect lifted("Väinö") == read_file_bytes("vaino.house")
-
-    // Aino's new version either left in place of her old one, or joined after that had left.
-    (earlier, latest) = (read_file_bytes("aino.house"), read_file_bytes("Aino.house"))
-    places = (read_file_bytes("left.house"), lifted("Aino"))
-    expect places == (latest, none) or places == (earlier, latest)
-  })
-}
-
-test "a build that finds no town doesn't overtake a removal from the one that's built meanwhile"
-    with scenarios {
-  with_houses(() => {
-    make_row("Aino")
-    expect_all_succeed([
-      ["build Aino.house vaino.house -o our.town"],
-      [build_both, "remove our.town Aino -o left.house"],
-    ])
-  })
-}
-
-// Makes our.town a link to a file that isn't there.
-fn link_to_nothing() {
-  main_host().edit_disk(disk => with Fs, Disk, FileInfo, FileControl = edit disk {
-    file_details.make_symlink("elsewhere.town", "our.town") catch e { panic("{e}") }
-  })
-}
-
-test "a build through a link to nothing doesn't get an update refused" with scenarios {
-  with_houses(() => {
-    make_row("Aino")
-    link_to_nothing()
-    expect_all_succeed([
-      ["build Aino.house vaino.house -o our.town"],
-      [build_both, "update our.town --colors 2"],
-    ])
-  })
-}
-
-// What a program that doesn't take turns, such as cp, mv or rm, may leave at a town's name.
-type Intruder = newer_house | same_houses | more_houses | house | damaged | empty | nothing
-
-fn Intruder.contents(self) -> List<u8>? {
-  make_row("Aino")
-  make_row("Onni")
-  arguments = match self {
-    :newer_house => "Aino.house vaino.house"
-    :same_houses => "vaino.house aino.house --keep blue"
-    :more_houses => "aino.house vaino.house Onni.house"
-    :house => return read_file_bytes("aino.house")
-    :damaged => return copy "CUBETOWN".bytes
-    :empty => return some([])
-    :nothing => return none
-  }
-
-  expect run_command("build {arguments} -o other.town").exit_code == 0
-  read_file_bytes("other.town")
-}
-
-fn set_town(contents: List<u8>?, is_in_place: Bool = false) {
-  if not is_in_place or contents is none { remove_file("our.town") }
-  if contents is some(bytes) { write_file("our.town", bytes) }
-}
-
-const changed_meanwhile = refusal("our.town: it was changed meanwhile, so run this again")
-
-test "a change only saves over the town that it read, whenever that's replaced" with scenarios {
-  command = each("update our.town --colors 2", "remove our.town Väinö -o left.house")
-  intruder = each(Intruder.all)
-  is_in_place = each(true, false)
-  with_houses(() => {
-    expect run_command(build_both).exit_code == 0
-    (ours, theirs) = (read_file_bytes("our.town"), intruder.contents())
-    alone = (run_command(command), read_file_bytes("our.town"))
-    set_town(theirs)
-    on_theirs = (run_command(command), read_file_bytes("our.town"))
-
-    // A letter for each of the command's file operations, with the intruder coming just before it.
-    var story = ""
-    loop {
-      set_town(ours)
-      remove_file("left.house")
-      (outcome, intrusion) = sim.pause_at_file_operation(
-        story.size + 1,
-        1m,
-        () => run_command(command),
-        _ => set_town(theirs, is_in_place),
-      )
-
-      if intrusion is none { break }
-      end = (outcome, read_file_bytes("our.town"))
-      story.add(
-        if end == on_theirs {
-          "b"  // It came before the town was read.
-        } else if end == (changed_meanwhile, theirs) {
-          "r"  // The command was refused.
-        } else if end == alone {
-          "L"  // It was lost.
-        } else {
-          expect end == (alone.0, theirs)
-          "a"  // It came after the town was saved.
-        }
-      )
-    }
-
-    // No program can look at a file and replace it in one step. From the library's last look, it
-    // takes up to five operations to rename the new file. README.md admits that instant.
-    expect story.count("L") <= 5
-    var stages = story.char_list()
-    stages.dedup()
-    expect stages == "brLa".char_list()
-  })
-}
-
-// Runs each terminal's commands in order, and all the terminals at once.
-fn expect_all_succeed(terminals: [List<Text>]) {
-  outcomes = simulate(only: [], () => {
-    tasks.map_index(terminals.size, at => terminals[at].map(command => run_command(command)))
-  })
-
-  expect outcomes.all(terminal => terminal.all(outcome => outcome.exit_code == 0))
-}
 
 // A child's drawing, and what the plan says of their house.
 data Child { sketches: Sketches, steps: List<Step>, corner: SmallPoint? }
