@@ -11,6 +11,16 @@ pub const paints: Colors = [solid(255, 0, 0), solid(0, 0, 255), glass(255, 0, 0)
 pub type PaintNumber = u8 where it < 3
 pub type Step = turn(Axis) | mirror(Axis)
 
+// The steps as a drawing or a plan has them.
+pub fn step_lines(steps: [Step]) -> Text {
+  lines = steps.map(step => match step {
+    :turn(axis) => "turn {axis.name} 90\n"
+    :mirror(axis) => "mirror {axis.name}\n"
+  })
+
+  lines.join("")
+}
+
 // One part. The first is the house itself, and each other one is inside an earlier one.
 pub data Sketch {
   parent: u8,
