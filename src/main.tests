@@ -1,4 +1,11 @@
-// These tests run the real main on a simulated machine.
+// One test of the whole job, from drawings to a picture. The other tests that run main are in
+// commands/, with a file for each subject:
+//
+//   one command   make, build, update, lift_and_remove, show_and_draw
+//   their input   child_names, plan_option, color_limit, kept_colors
+//   saving        replaced_files, rebuilt_towns, at_once, changed_meanwhile, crashes
+//   slow models   generated_clubs, generated_years
+//   helpers       machine
 import server/scenarios { CommandResult, read_file_bytes, run_command, write_file }
 import ./commands/machine { refusal, run_make, with_no_files }
 
@@ -6,19 +13,19 @@ import ./commands/machine { refusal, run_make, with_no_files }
 const two_houses = embed "golden/two_houses/"
 
 const with_porch = """
-    house Aino
-    color R red
-    color w red glass
-    | RRRR
-    part porch
-      turn z 90
-      move 4 0 0
-      | RR ww
-      part lamp
-        cube w at 0 0 2
-      end
-    end\n
-    """
+  house Aino
+  color R red
+  color w red glass
+  | RRRR
+  part porch
+    turn z 90
+    move 4 0 0
+    | RR ww
+    part lamp
+      cube w at 0 0 2
+    end
+  end\n
+  """
 
 test "two drawings become a town and a picture, with the very bytes that they had before"
     with scenarios {
