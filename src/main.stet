@@ -85,7 +85,7 @@ fn read_plan(given: cli.File?, builders: [Name]) -> Plan {
 fn build(files: [cli.File], options: BuildOptions) -> Text {
   houses = files.map(file => load_house(file))
   layout = read_plan(options.plan, houses.map(house => house.builder))
-  entries = houses.map(house => layout.apply(Entry { house }))
+  entries = houses.map(house => Entry { house }.as_planned(layout))
   kept = keeps.colors_of(options.keep)
   town = Town.build(entries, options.colors, kept) catch e { fail refused("{e}") }
   save_built_town(options.out, town)

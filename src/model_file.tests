@@ -4,7 +4,7 @@ import ./motion { Orientation, mirror, quarter_turn }
 import ./palette { ColorLimit }
 import ./samples { glass, row_house, solid }
 import ./space { Point, SavedPoint }
-import ./town { Entry, Placement }
+import ./town { Entry }
 
 fn sample_house() -> House {
   var house = row_house("Aino", [solid(1, 2, 3), solid(1, 2, 4), glass(7, 8, 9)])
@@ -30,7 +30,7 @@ test "a house and a town read back" {
 }
 
 test "a town reads back wherever its house stands" (orientation: Orientation, corner: SavedPoint) {
-  entry = Entry { house: sample_house(), placement: Placement { orientation, corner } }
+  entry = Entry { house: sample_house(), orientation, corner }
   town = Model.town(Town.build([entry], 2))
   expect decode(encode(town)) == town
 }
@@ -53,9 +53,9 @@ test "the files of the first version still read" {
       | RR
     end
     """)
-  placement = Placement { orientation: mirror(:x), corner: Point(5, -6, -7) }
+  entry = Entry { house, orientation: mirror(:x), corner: Point(5, -6, -7) }
   expect decode(old_house) == :house(house)
-  expect decode(old_town) == :town(Town.build([Entry { house, placement }], 2))
+  expect decode(old_town) == :town(Town.build([entry], 2))
 }
 
 test "an old town's limit is its number of colors if any were merged, and otherwise 256" {
@@ -69,11 +69,10 @@ const second_town: [u8] = embed "golden/examples.town"
 
 test "a town of the second version still reads, and its houses get the same colors today" {
   :town(town) = decode(second_town) else panic("it's a town")
-  entries = town.lots.map(lot => {
-    Entry {
-      house: lot.house,
-      placement: Placement { orientation: lot.orientation, corner: lot.corner },
-    }
+  entries = town.lots.map(lot => Entry {
+    house: lot.house,
+    orientation: lot.orientation,
+    corner: lot.corner,
   })
 
   expect town.palette.slots.size == 20 and town == Town.build(entries, 6)

@@ -3,31 +3,16 @@ import ./lines { Line }
 import ./motion { Orientation, upright }
 import ./names { Name }
 import ./space { SavedPoint }
-import ./town { Entry, Placement }
 
 pub type Place = at(SavedPoint) | anywhere
 
-// What a plan says of one house.
+// What a plan says of one house. Its place is none if the plan has neither `at` nor `anywhere`.
 pub data Request { orientation: Orientation = upright, place: Place? = none }
 
 // The requests are filed under the keys of the houses' names.
 pub data Plan { requests: Map<Text, Request> = Map() }
 
 pub fn Plan.request_for(self, builder: Str) -> Request? { @requests.get(names.key(builder)) }
-
-// A request replaces all of a house's turns, but only replaces its corner if it has a place.
-pub fn Plan.apply(self, entry: Entry) -> Entry {
-  claim result.house == entry.house
-
-  request = @request_for(entry.house.builder) else return entry
-  corner: SavedPoint? = match request.place {
-    some(:at(point)) => point
-    some(:anywhere) => none
-    none => entry.placement.corner
-  }
-
-  Entry { ..entry, placement: Placement { orientation: request.orientation, corner } }
-}
 
 // The plan may only name these builders.
 pub fn parse(text: Str, builders: [Name]) -> Plan {

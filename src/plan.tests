@@ -1,39 +1,44 @@
 import ./motion { mirror, quarter_turn }
 import ./samples { black_row, first_words, offers }
 import ./space { Point }
+import ./town { Entry }
 
 const builders: List<Name> = ["Aino", "Eino", "Väinö"]
 
+// A house's turns and its corner.
+type Stance = (Orientation, SavedPoint?)
+
+const unplaced: Stance = (upright, none)
+
 // How each house stands after the plan, if they all stood like `before`.
-fn placements(text: Str, before: Placement = Placement {}) -> List<Placement> {
+fn stances(text: Str, before: Stance = unplaced) -> List<Stance> {
   plan = parse(text, builders)
   builders.map(name => {
-    plan.apply(Entry { house: black_row(name), placement: before }).placement
+    entry = Entry { house: black_row(name), orientation: before.0, corner: before.1 }
+    after = entry.as_planned(plan)
+    (after.orientation, after.corner)
   })
 }
 
 test "a plan may place a house, only turn it, or leave it out" {
-  expect placements("house väinö\nturn z 90\nat 1 -2 3\nmirror x\nhouse Aino\nmirror y") == [
-    Placement { orientation: mirror(:y) },
-    Placement {},
-    Placement { orientation: quarter_turn(:z).then(mirror(:x)), corner: Point(1, -2, 3) },
-  ]
+  expect stances("house väinö\nturn z 90\nat 1 -2 3\nmirror x\nhouse Aino\nmirror y")
+    == [(mirror(:y), none), unplaced, (quarter_turn(:z).then(mirror(:x)), Point(1, -2, 3))]
 }
 
 test "for a house with no place yet, `anywhere` is the same as no `at`" {
-  expect placements("house Aino\nanywhere\nmirror y") == placements("house Aino\nmirror y")
+  expect stances("house Aino\nanywhere\nmirror y") == stances("house Aino\nmirror y")
 }
 
 test "a house that's named gets just the plan's turns, and keeps its corner unless it's moved" {
-  before = Placement { orientation: quarter_turn(:z), corner: Point(7, 8, 9) }
-  expect placements("house Aino\nmirror y\nhouse Eino\nanywhere", before)
-    == [Placement { ..before, orientation: mirror(:y) }, Placement {}, before]
-  expect placements("house Aino\nat 1 2 3\nhouse Eino", before)
-    == [Placement { corner: Point(1, 2, 3) }, Placement { corner: before.corner }, before]
+  before: Stance = (quarter_turn(:z), Point(7, 8, 9))
+  expect stances("house Aino\nmirror y\nhouse Eino\nanywhere", before)
+    == [(mirror(:y), before.1), unplaced, before]
+  expect stances("house Aino\nat 1 2 3\nhouse Eino", before)
+    == [(upright, Point(1, 2, 3)), (upright, before.1), before]
 }
 
 test "a comment doesn't hide the rest of a plan whose lines end with CR" {
-  expect placements("# Our town\rhouse Aino\rat 5 5 0\r")[0].corner == Point(5, 5, 0)
+  expect stances("# Our town\rhouse Aino\rat 5 5 0\r")[0].1 == Point(5, 5, 0)
 }
 
 fn mistake_in(text: Str) -> Text {

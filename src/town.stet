@@ -17,10 +17,22 @@ import ./shapes {
 import ./space { Bounds, Point, SavedPoint, enclose, origin }
 import ./streets
 
-// How a house should stand. Without a corner, a place is found for it.
-pub data Placement { orientation: Orientation = upright, corner: SavedPoint? = none }
+// A house that's waiting for its lot. Without a corner, a place is found for it.
+pub data Entry { house: House, orientation: Orientation = upright, corner: SavedPoint? = none }
 
-pub data Entry { house: House, placement: Placement = Placement {} }
+// A request replaces all of a house's turns, but only replaces its corner if it has a place.
+pub fn Entry.as_planned(self, plan: Plan) -> Entry {
+  claim result.house == @house
+
+  request = plan.request_for(@house.builder) else return self
+  corner: SavedPoint? = match request.place {
+    some(:at(point)) => point
+    some(:anywhere) => none
+    none => @corner
+  }
+
+  Entry { house: @house, orientation: request.orientation, corner }
+}
 
 // A lot keeps the house as it was handed in, so that lifting it out has nothing to undo.
 pub data Lot { house: House, orientation: Orientation, corner: SavedPoint }
@@ -270,16 +282,16 @@ fn place(entries: [Entry]) -> List<Lot> {
   claim if fails { fails :no_room(_) and not have_room(entries) }
 
   var taken: Bounds? = none, unplaced_sizes = List<Point>()
-  for at, Entry { house, placement } in entries {
+  for at, entry in entries {
     invariant are_measured(entries, at, unplaced_sizes, taken)
     invariant if are_near(entries, entries.size) {
       is_within_reach(entries[..at], unplaced_sizes, taken)
     }
 
-    bounds = placed_bounds(house, placement.orientation, placement.corner else origin)
-    proof measures(entries[at], bounds)
+    bounds = placed_bounds(entry.house, entry.orientation, entry.corner else origin)
+    proof measures(entry, bounds)
     proof plots_go_in_order(entries, at)
-    if placement.corner is none {
+    if entry.corner is none {
       unplaced_sizes.push(bounds.size())
     } else {
       enclose(edit taken, bounds)
@@ -288,7 +300,7 @@ fn place(entries: [Entry]) -> List<Lot> {
 
   var plots = streets.line_up(unplaced_sizes, taken).reversed(), lots = List<Lot>()
   spec all_plots = plots.reversed()
-  for at, Entry { house, placement } in entries {
+  for at, entry in entries {
     invariant lots.size == at and every i in 0..at { lots[i].follows(entries[i]) }
     invariant plots.size == all_plots.size - plot_number(entries, at)
     invariant every k in 0..plots.size { plots[k] == all_plots[all_plots.size - 1 - k] }
@@ -299,11 +311,11 @@ fn place(entries: [Entry]) -> List<Lot> {
       }
     }
 
-    corner: Point = placement.corner else (plots.pop() else panic("each of them has a plot")).low
+    corner: Point = entry.corner else (plots.pop() else panic("each of them has a plot")).low
     lots.push(Lot {
-      house,
-      orientation: placement.orientation,
-      corner: SavedPoint.of(corner) else fail Refusal.no_room(house.builder),
+      house: entry.house,
+      orientation: entry.orientation,
+      corner: SavedPoint.of(corner) else fail Refusal.no_room(entry.house.builder),
     })
   }
 

@@ -7,7 +7,7 @@ const brick = solid(190, 10, 0)
 const window = glass(200, 0, 0)
 
 fn at(house: House, corner: SavedPoint, orientation: Orientation = upright) -> Entry {
-  Entry { house, placement: Placement { orientation, corner } }
+  Entry { house, orientation, corner }
 }
 
 test "houses stand where they're told to, and the others go on a street" {
@@ -50,10 +50,8 @@ test "two rows collide just when they cross" (corner: SmallPoint) {
 test "houses on the streets never collide" (corner: SmallPoint, turns: List<Orientation>) {
   entries = List.filled_by(turns.size, i => Entry {
     house: row_house("child {i}", List.filled(i % 7 + 1, red)),
-    placement: Placement {
-      orientation: turns[i],
-      corner: if i == 1 { corner.point() } else { none },
-    },
+    orientation: turns[i],
+    corner: if i == 1 { corner.point() } else { none },
   })
 
   expect Town.build(entries, 2).lots.map(lot => lot.orientation) == turns
@@ -71,7 +69,7 @@ fn Slab.entry(self, number: Int, corner: SavedPoint?) -> Entry {
     color: 0,
   })
 
-  Entry { house, placement: Placement { orientation: @orientation, corner } }
+  Entry { house, orientation: @orientation, corner }
 }
 
 test "solid houses have two empty cells between them" (slabs: List<Slab>, corner: SmallPoint) {

@@ -43,7 +43,7 @@ pub fn Town.updated(self, houses: [House], plan: Plan, limit: ColorLimit, kept: 
   // It has the colors that a build would give it, and can be saved and read again.
   claim if succeeds { result.is_built_with(limit, kept) }
 
-  Town.grow(@entries_with(houses).map(entry => plan.apply(entry)), limit, kept)
+  Town.grow(@entries_with(houses).map(entry => entry.as_planned(plan)), limit, kept)
 }
 
 pub spec fn Town.is_built_with(self, limit: ColorLimit, kept: [Color]) -> Bool {
@@ -80,7 +80,8 @@ pub fn Town.without(self, builder: Str) -> Town {
 fn Town.entries_with(self, houses: [House]) -> List<Entry> {
   claim if succeeds {
     @lots.size <= result.size and every i, lot in @lots {
-      result[i].placement == lot.entry().placement
+      result[i].orientation == lot.orientation
+        and result[i].corner == lot.corner
         and names.key(result[i].house.builder) == lot.key()
         and (result[i].house == lot.house or has_key(houses, lot.key()))
     }
@@ -117,7 +118,7 @@ fn by_key(houses: [House]) -> Map<Text, House> {
 }
 
 fn Lot.entry(self) -> Entry {
-  Entry { house: @house, placement: Placement { orientation: @orientation, corner: @corner } }
+  Entry { house: @house, orientation: @orientation, corner: @corner }
 }
 
 // Like `Town.build`, but houses with no corner get free places and not streets of their own.
@@ -168,36 +169,33 @@ fn place_freely(entries: [Entry]) -> List<Lot> {
 
   // A house has a box once it's standing.
   var boxes = entries.map(entry => entry.planned_bounds()), lots = List<Lot>()
-  for at, Entry { house, placement } in entries {
+  for at, entry in entries {
     invariant lots.size == at and every i in 0..at { lots[i].follows(entries[i]) }
     invariant are_boxes_of(boxes, lots, entries)
     invariant are_boxes_clear(boxes, entries)
 
-    corner = placement.corner else {
-      size = placed_bounds(house, placement.orientation, origin).size()
+    Entry { house, orientation, .. } = entry
+    corner = entry.corner else {
+      size = placed_bounds(house, orientation, origin).size()
       free = free_places.find(size, boxes.filter_map(standing => standing))
-      box = placed_bounds(house, placement.orientation, free)
-      proof shapes.box_after_putting_down(house.shape(), placement.orientation, spot_of(free))
-      proof shapes.box_after_putting_down(house.shape(), placement.orientation, spot_of(origin))
+      box = placed_bounds(house, orientation, free)
+      proof shapes.box_after_putting_down(house.shape(), orientation, spot_of(free))
+      proof shapes.box_after_putting_down(house.shape(), orientation, spot_of(origin))
       boxes[at] = box
       SavedPoint.of(free) else fail Refusal.no_room(house.builder)
     }
 
-    lots.push(Lot { house, orientation: placement.orientation, corner })
+    lots.push(Lot { house, orientation, corner })
   }
 
   lots
 }
 
 fn Entry.planned_bounds(self) -> Bounds? {
-  claim if @placement.corner is some(corner) {
-    is_box_of(result, self, corner)
-  } else {
-    result is none
-  }
+  claim if @corner is some(corner) { is_box_of(result, self, corner) } else { result is none }
 
-  corner = try @placement.corner
-  bounds = placed_bounds(@house, @placement.orientation, corner)
+  corner = try @corner
+  bounds = placed_bounds(@house, @orientation, corner)
   proof measures(self, bounds)
   bounds
 }

@@ -6,7 +6,7 @@ fn read_plan(text: Str) -> Plan { plan.parse(text, ["Aino", "Eino", "Onni", "Hel
 fn village() -> Town {
   layout = read_plan("house Aino\nturn z 90\nat 0 0 0\nhouse Eino\nat 1 2 0")
   Town.build(
-    [black_row("Aino", 2), black_row("Eino", 2)].map(house => layout.apply(Entry { house })),
+    [black_row("Aino", 2), black_row("Eino", 2)].map(house => Entry { house }.as_planned(layout)),
     256,
   )
 }

@@ -22,16 +22,16 @@ pub spec fn follow_plan(lots: [Lot], entries: [Entry]) -> Bool {
 
 spec fn Lot.follows(self, entry: Entry) -> Bool {
   @house == entry.house
-    and @orientation == entry.placement.orientation
-    and if entry.placement.corner is some(corner) { @corner == corner } else { @corner.z == 0 }
+    and @orientation == entry.orientation
+    and if entry.corner is some(corner) { @corner == corner } else { @corner.z == 0 }
 }
 
-spec fn Entry.is_unplaced(self) -> Bool { @placement.corner is none }
+spec fn Entry.is_unplaced(self) -> Bool { @corner is none }
 
 // How many cells a house takes from west to east, and from north to south, once it's turned.
-spec fn Entry.width(self) -> Int { length(@house.shape(), @placement.orientation.x.axis) }
+spec fn Entry.width(self) -> Int { length(@house.shape(), @orientation.x.axis) }
 
-spec fn Entry.depth(self) -> Int { length(@house.shape(), @placement.orientation.y.axis) }
+spec fn Entry.depth(self) -> Int { length(@house.shape(), @orientation.y.axis) }
 
 // Whether each house with no `at` has two empty cells between it and every other house.
 spec fn leave_streets(lots: [Lot], entries: [Entry]) -> Bool {
@@ -61,8 +61,8 @@ spec fn keep_clear(lots: [Lot], entries: [Entry]) -> Bool {
 
 // The cells that the plan asks for.
 spec fn Entry.planned_shape(self) -> [Spot] {
-  corner = @placement.corner else return []
-  put_down(@house.shape(), @placement.orientation, spot_of(corner))
+  corner = @corner else return []
+  put_down(@house.shape(), @orientation, spot_of(corner))
 }
 
 // Whether no two cubes want one cell, in a house or among the houses that have an `at`.
@@ -78,9 +78,7 @@ spec fn avoid_collisions(entries: [Entry]) -> Bool {
 spec fn have_room(entries: [Entry]) -> Bool {
   if entries.all(entry => not entry.is_unplaced()) { return true }
   total_length(entries) <= 1_000_000_000 and every entry in entries {
-    if entry.placement.corner is some(corner) {
-      corner.x <= 1_000_000_000 and corner.y <= 1_000_000_000
-    }
+    if entry.corner is some(corner) { corner.x <= 1_000_000_000 and corner.y <= 1_000_000_000 }
   }
 }
 

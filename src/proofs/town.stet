@@ -17,20 +17,20 @@ proof fn plots_go_in_order(entries: [Entry], at: Int) {
 }
 
 proof fn measures(entry: Entry, bounds: Bounds) {
-  spec corner = spot_of(entry.placement.corner else origin)
+  spec corner = spot_of(entry.corner else origin)
 
-  require is_box_around(bounds, put_down(entry.house.shape(), entry.placement.orientation, corner))
+  require is_box_around(bounds, put_down(entry.house.shape(), entry.orientation, corner))
 
   claim spot_of(bounds.low) == corner
   claim bounds.high.x == corner.x + entry.width() - 1
     and bounds.high.y == corner.y + entry.depth() - 1
 
-  shapes.box_after_putting_down(entry.house.shape(), entry.placement.orientation, corner)
+  shapes.box_after_putting_down(entry.house.shape(), entry.orientation, corner)
 }
 
 // A house with an `at` is in the area that's taken, and any other has its size in the list.
 spec fn is_measured(entry: Entry, number: Int, sizes: [Point], taken: Bounds?) -> Bool {
-  if entry.placement.corner is some(corner) {
+  if entry.corner is some(corner) {
     taken is some(area)
       and corner.y + entry.depth() - 1 <= area.high.y
       and corner.x + entry.width() - 1 <= area.high.x
@@ -147,9 +147,7 @@ proof fn only_plans_collide(lots: [Lot], entries: [Entry]) {
 // Every `at` so far is within a billion cells.
 spec fn are_near(entries: [Entry], done: Int) -> Bool {
   done <= entries.size and every i in 0..done {
-    if entries[i].placement.corner is some(corner) {
-      corner.x <= 1_000_000_000 and corner.y <= 1_000_000_000
-    }
+    if entries[i].corner is some(corner) { corner.x <= 1_000_000_000 and corner.y <= 1_000_000_000 }
   }
 }
 
@@ -173,7 +171,7 @@ spec fn are_boxes_of(boxes: [Bounds?], lots: [Lot], entries: [Entry]) -> Bool {
   boxes.size == entries.size and every i in 0..entries.size {
     if i < lots.size {
       is_box_of(boxes[i], entries[i], lots[i].corner)
-    } else if entries[i].placement.corner is some(corner) {
+    } else if entries[i].corner is some(corner) {
       is_box_of(boxes[i], entries[i], corner)
     } else {
       boxes[i] is none
