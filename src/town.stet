@@ -115,13 +115,6 @@ pub spec fn chosen_colors(entries: [Entry]) -> [Color] {
 }
 
 pub fn Town.build(entries: [Entry], limit: ColorLimit, kept: [Color] = []) -> Town {
-  spec chosen = chosen_colors(entries)
-
-  // No cube is lost, and none overwrites another.
-  claim if succeeds and result.cubes() returns scene {
-    scene.size == chosen.size and are_apart(scene)
-  }
-
   // Each house is turned and placed as the plan says.
   claim if succeeds { follow_plan(result.lots, entries) }
   claim if succeeds { leave_streets(result.lots, entries) }
@@ -134,7 +127,48 @@ pub fn Town.build(entries: [Entry], limit: ColorLimit, kept: [Color] = []) -> To
   // colors that no palette could hold.
   claim if have_room(entries) {
     succeeds
-      == (have_own_builders(entries) and avoid_collisions(entries) and can_fit(chosen, limit, kept))
+      == (have_own_builders(entries)
+        and avoid_collisions(entries)
+        and can_fit(chosen_colors(entries), limit, kept))
+  }
+
+  // It can be saved, and read again.
+  claim if succeeds { result.is_valid() }
+
+  // Its colors only depend on its houses, its limit and its kept colors.
+  claim if succeeds { result.is_built_with(limit, kept) }
+
+  // Every house can be lifted out as it went in.
+  claim if succeeds {
+    every entry in entries { result.lift(entry.house.builder) == entry.house }
+  }
+
+  lots = place(entries)
+  proof only_plans_collide(lots, entries)
+  proof same_houses_have_same_colors(lots, entries)
+  Town.of(lots, limit, kept)
+}
+
+// Checks houses that all have their places, and fits their colors into one palette. Every town
+// that's built or changed comes from here.
+fn Town.of(take lots: List<Lot>, limit: ColorLimit, kept: [Color]) -> Town {
+  spec given = old lots
+  spec chosen = lot_colors(given)
+
+  // It's only refused for a repeated name, a collision or kept colors that no palette could hold.
+  claim succeeds
+    == (have_own_names(given) and has_no_overlap(scene_of(given)) and can_fit(chosen, limit, kept))
+  claim if fails :collisions(_) { not has_no_overlap(scene_of(given)) }
+  claim if succeeds { result.lots == given and result.is_built_with(limit, kept) }
+
+  // Every house can be lifted out as it went in.
+  claim if succeeds {
+    every lot in given { result.lift(lot.house.builder) == lot.house }
+  }
+
+  // No cube is lost, and none overwrites another.
+  claim if succeeds and result.cubes() returns scene {
+    scene.size == chosen.size and are_apart(scene)
   }
 
   // The colors fit the palette.
@@ -176,30 +210,11 @@ pub fn Town.build(entries: [Entry], limit: ColorLimit, kept: [Color] = []) -> To
     }
   }
 
-  // It can be saved, and read again.
-  claim if succeeds { result.is_valid() }
-
-  // Its colors only depend on its houses, its limit and its kept colors.
-  claim if succeeds { result.is_built_with(limit, kept) }
-
-  // Every house can be lifted out as it went in.
-  claim if succeeds {
-    every entry in entries { result.lift(entry.house.builder) == entry.house }
-  }
-
-  lots = place(entries)
   check_names(lots)
   cubes = placed_cubes(lots)
-  proof only_plans_collide(lots, entries)
   check_collisions(cubes, lots)
-  wanted = cubes.map(cube => cube.color)
-  prove wanted == chosen by { same_houses_have_same_colors(lots, entries) }
-  Town {
-    palette: Palette.fitting(wanted, limit, kept),
-    lots,
-    color_limit: limit,
-    kept_colors: copy kept,
-  }
+  fitted = Palette.fitting(cubes.map(cube => cube.color), limit, kept)
+  Town { palette: fitted, lots, color_limit: limit, kept_colors: copy kept }
 }
 
 proof fn same_houses_have_same_colors(lots: [Lot], entries: [Entry]) {

@@ -1,5 +1,4 @@
-// Changes a town that's been built. The new town is built from houses that all have an `at`, so its
-// colors and its checks are those of `Town.build`.
+// Changes a town that's been built. The new town gets the same checks and colors as any other.
 part of town
 
 // Each of `houses` is a new version or a newcomer.
@@ -144,23 +143,6 @@ fn Town.grow(entries: [Entry], limit: ColorLimit, kept: [Color]) -> Town {
   proof only_plans_collide(lots, entries)
   proof same_houses_have_same_colors(lots, entries)
   Town.of(lots, limit, kept)
-}
-
-fn Town.of(lots: [Lot], limit: ColorLimit, kept: [Color]) -> Town {
-  claim succeeds
-    == (have_own_names(lots)
-      and has_no_overlap(scene_of(lots))
-      and can_fit(lot_colors(lots), limit, kept))
-  claim if fails :collisions(_) { not has_no_overlap(scene_of(lots)) }
-  claim if succeeds { result.lots == lots and result.is_built_with(limit, kept) }
-
-  claim if succeeds {
-    every lot in lots { result.lift(lot.house.builder) == lot.house }
-  }
-
-  entries = lots.map(lot => lot.entry())
-  proof only_plans_collide(lots, entries)
-  Town.build(entries, limit, kept)
 }
 
 fn place_freely(entries: [Entry]) -> List<Lot> {
