@@ -87,7 +87,7 @@ fn build(files: [cli.File], options: BuildOptions) -> Text {
   layout = read_plan(options.plan, houses.map(house => house.builder))
   entries = houses.map(house => Entry { house }.as_planned(layout))
   kept = keeps.colors_of(options.keep)
-  town = Town.build(entries, options.colors, kept) catch e { fail refused("{e}") }
+  town = Town.on_streets(entries, options.colors, kept) catch e { fail refused("{e}") }
   save_built_town(options.out, town)
   report.town_summary(town)
 }

@@ -21,7 +21,7 @@ fn sample_house() -> House {
 
 fn sample_town() -> Town {
   houses = [row_house("Eino", [solid(9, 9, 9)]), sample_house()]
-  Town.build(houses.map(house => Entry { house }), 2, [solid(1, 2, 3), glass(0, 0, 0)])
+  Town.on_streets(houses.map(house => Entry { house }), 2, [solid(1, 2, 3), glass(0, 0, 0)])
 }
 
 test "a house and a town read back" {
@@ -31,7 +31,7 @@ test "a house and a town read back" {
 
 test "a town reads back wherever its house stands" (orientation: Orientation, corner: SavedPoint) {
   entry = Entry { house: sample_house(), orientation, corner }
-  town = Model.town(Town.build([entry], 2))
+  town = Model.town(Town.on_streets([entry], 2))
   expect decode(encode(town)) == town
 }
 
@@ -55,7 +55,7 @@ test "the files of the first version still read" {
     """)
   entry = Entry { house, orientation: mirror(:x), corner: Point(5, -6, -7) }
   expect decode(old_house) == :house(house)
-  expect decode(old_town) == :town(Town.build([entry], 2))
+  expect decode(old_town) == :town(Town.on_streets([entry], 2))
 }
 
 test "an old town's limit is its number of colors if any were merged, and otherwise 256" {
@@ -75,11 +75,11 @@ test "a town of the second version still reads, and its houses get the same colo
     corner: lot.corner,
   })
 
-  expect town.palette.slots.size == 20 and town == Town.build(entries, 6)
+  expect town.palette.slots.size == 20 and town == Town.on_streets(entries, 6)
 }
 
 test "a town keeps its limit, even if its colors don't reach it" (limit: ColorLimit) {
-  file = encode(:town(Town.build([Entry { house: sample_house() }], limit)))
+  file = encode(:town(Town.on_streets([Entry { house: sample_house() }], limit)))
   expect decode(file) is :town(town) and town.color_limit == limit
 }
 
@@ -90,7 +90,7 @@ test "old towns have no kept colors" {
 
 test "a town may keep more colors than a palette holds, and they read back in order" {
   kept = List.filled_by(300, i => glass(u8(i % 7), u8(i / 7), 0))
-  file = encode(:town(Town.build([Entry { house: sample_house() }], 2, kept)))
+  file = encode(:town(Town.on_streets([Entry { house: sample_house() }], 2, kept)))
   expect decode(file) is :town(town) and town.kept_colors == kept
 }
 

@@ -1,7 +1,7 @@
 import ./samples { black_row, row_house, solid }
 import ./town { Entry }
 
-fn town_of(houses: [House]) -> Town { Town.build(houses.map(house => Entry { house }), 2) }
+fn town_of(houses: [House]) -> Town { Town.on_streets(houses.map(house => Entry { house }), 2) }
 
 test "a removal only replaces a town that loses nothing but the house that was saved" {
   (aino, eino) = (black_row("Aino"), black_row("Eino"))

@@ -114,7 +114,7 @@ pub spec fn chosen_colors(entries: [Entry]) -> [Color] {
   entries.flat_map(entry => entry.house.block_colors())
 }
 
-pub fn Town.build(entries: [Entry], limit: ColorLimit, kept: [Color] = []) -> Town {
+pub fn Town.on_streets(entries: [Entry], limit: ColorLimit, kept: [Color] = []) -> Town {
   // Each house is turned and placed as the plan says.
   claim if succeeds { follow_plan(result.lots, entries) }
   claim if succeeds { leave_streets(result.lots, entries) }
@@ -143,15 +143,15 @@ pub fn Town.build(entries: [Entry], limit: ColorLimit, kept: [Color] = []) -> To
     every entry in entries { result.lift(entry.house.builder) == entry.house }
   }
 
-  lots = place(entries)
+  lots = lots_on_streets(entries)
   proof only_plans_collide(lots, entries)
   proof same_houses_have_same_colors(lots, entries)
-  Town.of(lots, limit, kept)
+  Town.from_lots(lots, limit, kept)
 }
 
 // Checks houses that all have their places, and fits their colors into one palette. Every town
 // that's built or changed comes from here.
-fn Town.of(take lots: List<Lot>, limit: ColorLimit, kept: [Color]) -> Town {
+fn Town.from_lots(take lots: List<Lot>, limit: ColorLimit, kept: [Color]) -> Town {
   spec given = old lots
   spec chosen = lot_colors(given)
 
@@ -291,7 +291,7 @@ fn placed_bounds(house: House, orientation: Orientation, corner: Point) -> Bound
   motion.apply_to_bounds(bounds)
 }
 
-fn place(entries: [Entry]) -> List<Lot> {
+fn lots_on_streets(entries: [Entry]) -> List<Lot> {
   claim if succeeds { follow_plan(result, entries) }
   claim if succeeds { leave_streets(result, entries) }
   claim if fails { fails :no_room(_) and not have_room(entries) }

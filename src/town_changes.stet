@@ -42,7 +42,7 @@ pub fn Town.updated(self, houses: [House], plan: Plan, limit: ColorLimit, kept: 
   // It has the colors that a build would give it, and can be saved and read again.
   claim if succeeds { result.is_built_with(limit, kept) }
 
-  Town.grow(@entries_with(houses).map(entry => entry.as_planned(plan)), limit, kept)
+  Town.in_free_places(@entries_with(houses).map(entry => entry.as_planned(plan)), limit, kept)
 }
 
 pub spec fn Town.is_built_with(self, limit: ColorLimit, kept: [Color]) -> Bool {
@@ -72,7 +72,7 @@ pub fn Town.without(self, builder: Str) -> Town {
   key = names.key(builder)
   proof rest_is_valid(@lots, key)
   proof rest_fits(self, key)
-  Town.of(@lots.filter(lot => lot.key() != key), @color_limit, @kept_colors)
+  Town.from_lots(@lots.filter(lot => lot.key() != key), @color_limit, @kept_colors)
 }
 
 // The town's houses in their latest versions and as they stand, and then the newcomers.
@@ -120,8 +120,8 @@ fn Lot.entry(self) -> Entry {
   Entry { house: @house, orientation: @orientation, corner: @corner }
 }
 
-// Like `Town.build`, but houses with no corner get free places and not streets of their own.
-fn Town.grow(entries: [Entry], limit: ColorLimit, kept: [Color]) -> Town {
+// Like `Town.on_streets`, but houses with no corner get free places and not streets of their own.
+fn Town.in_free_places(entries: [Entry], limit: ColorLimit, kept: [Color]) -> Town {
   claim if succeeds {
     follow_plan(result.lots, entries) and keep_clear(result.lots, entries)
   }
@@ -139,13 +139,13 @@ fn Town.grow(entries: [Entry], limit: ColorLimit, kept: [Color]) -> Town {
     every entry in entries { result.lift(entry.house.builder) == entry.house }
   }
 
-  lots = place_freely(entries)
+  lots = lots_in_free_places(entries)
   proof only_plans_collide(lots, entries)
   proof same_houses_have_same_colors(lots, entries)
-  Town.of(lots, limit, kept)
+  Town.from_lots(lots, limit, kept)
 }
 
-fn place_freely(entries: [Entry]) -> List<Lot> {
+fn lots_in_free_places(entries: [Entry]) -> List<Lot> {
   claim if succeeds { follow_plan(result, entries) and keep_clear(result, entries) }
   claim if fails { fails :no_room(_) }
 

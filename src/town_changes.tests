@@ -5,7 +5,7 @@ fn read_plan(text: Str) -> Plan { plan.parse(text, ["Aino", "Eino", "Onni", "Hel
 // Aino's house is turned, and Eino's stands just east of it.
 fn village() -> Town {
   layout = read_plan("house Aino\nturn z 90\nat 0 0 0\nhouse Eino\nat 1 2 0")
-  Town.build(
+  Town.on_streets(
     [black_row("Aino", 2), black_row("Eino", 2)].map(house => Entry { house }.as_planned(layout)),
     256,
   )
@@ -64,20 +64,20 @@ test "a free place may be at the edge of the grid, but not past it" {
   last = (1 << 31) - 1
   near = read_plan("house Aino\nat {last - 3} 0 0")
   too_near = read_plan("house Aino\nat {last - 2} 0 0")
-  town = Town.build([Entry { house: black_row("Aino") }], 256)
+  town = Town.on_streets([Entry { house: black_row("Aino") }], 256)
   expect town.updated([black_row("Onni")], near, 256, []).lots[1].corner == Point(last, 0, 0)
   expect town.updated([black_row("Onni")], too_near, 256, []) fails :no_room("Onni")
 }
 
 test "merged colors come back once they fit" {
   house = row_house("Aino", [solid(0, 0, 0), solid(0, 0, 1), glass(0, 0, 0)])
-  merged = Town.build([Entry { house }], 2)
-  expect merged.updated([], Plan {}, 3, []) == Town.build([Entry { house }], 3)
+  merged = Town.on_streets([Entry { house }], 2)
+  expect merged.updated([], Plan {}, 3, []) == Town.on_streets([Entry { house }], 3)
 }
 
 test "a kept color takes its place when a house brings it, and gives it up when that one leaves" {
   (wall, door, roof) = (solid(200, 0, 0), solid(190, 0, 0), solid(0, 0, 200))
-  before = Town.build([Entry { house: row_house("Aino", [wall, wall, roof]) }], 2, [door])
+  before = Town.on_streets([Entry { house: row_house("Aino", [wall, wall, roof]) }], 2, [door])
   expect before.palette.colors == [wall, roof]
 
   after = before.updated([row_house("Eino", [door])], Plan {}, 2, before.kept_colors)
@@ -87,7 +87,7 @@ test "a kept color takes its place when a house brings it, and gives it up when 
 
 test "a newcomer is refused if the kept colors leave no place for its glass" {
   kept = [solid(0, 0, 0), solid(0, 0, 1)]
-  town = Town.build([Entry { house: row_house("Aino", kept) }], 2, kept)
+  town = Town.on_streets([Entry { house: row_house("Aino", kept) }], 2, kept)
   expect town.updated([row_house("Eino", [glass(0, 0, 0)])], Plan {}, 2, kept) fails :no_room_for(
     :glass,
     2,
