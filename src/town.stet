@@ -1,5 +1,5 @@
 // A town: everybody's houses, each in its place, with one palette.
-part town_changes, town_shape, proofs/town
+part town_placing, town_changes, town_shape, proofs/town
 
 import bytes { Bytes }
 import ./color { Color, max_colors }
@@ -16,23 +16,6 @@ import ./shapes {
 }
 import ./space { Bounds, Point, SavedPoint, enclose, origin }
 import ./streets
-
-// A house that's waiting for its lot. Without a corner, a place is found for it.
-pub data Entry { house: House, orientation: Orientation = upright, corner: SavedPoint? = none }
-
-// A request replaces all of a house's turns, but only replaces its corner if it has a place.
-pub fn Entry.as_planned(self, plan: Plan) -> Entry {
-  claim result.house == @house
-
-  request = plan.request_for(@house.builder) else return self
-  corner: SavedPoint? = match request.place {
-    some(:at(point)) => point
-    some(:anywhere) => none
-    none => @corner
-  }
-
-  Entry { house: @house, orientation: request.orientation, corner }
-}
 
 // A lot keeps the house as it was handed in, so that lifting it out has nothing to undo.
 pub data Lot { house: House, orientation: Orientation, corner: SavedPoint }
@@ -78,17 +61,17 @@ pub spec fn Town.is_valid(self) -> Bool {
     and every color in lot_colors(@lots) { @palette.slots.has(color) }
 }
 
+// Whether it's valid, and its colors only depend on its houses, this limit and these kept colors.
+pub spec fn Town.is_built_with(self, limit: ColorLimit, kept: [Color]) -> Bool {
+  @is_valid()
+    and @color_limit == limit
+    and @kept_colors == kept
+    and if Palette.fitting(lot_colors(@lots), limit, kept) returns fitted { @palette == fitted }
+}
+
 spec fn have_own_names(lots: [Lot]) -> Bool {
   every i in 0..lots.size {
     every j in 0..i { lots[i].key() != lots[j].key() }
-  }
-}
-
-spec fn have_own_builders(entries: [Entry]) -> Bool {
-  every i in 0..entries.size {
-    every j in 0..i {
-      names.key(entries[i].house.builder) != names.key(entries[j].house.builder)
-    }
   }
 }
 
@@ -107,46 +90,6 @@ pub Refusal is Shown {
       :collisions(lines) => lines.join("\n")
     }
   }
-}
-
-// The color that its child chose for each cube.
-pub spec fn chosen_colors(entries: [Entry]) -> [Color] {
-  entries.flat_map(entry => entry.house.block_colors())
-}
-
-pub fn Town.on_streets(entries: [Entry], limit: ColorLimit, kept: [Color] = []) -> Town {
-  // Each house is turned and placed as the plan says.
-  claim if succeeds { follow_plan(result.lots, entries) }
-  claim if succeeds { leave_streets(result.lots, entries) }
-
-  // It's refused for a collision only if the children asked for one, and never on the streets.
-  claim if fails :collisions(_) { not avoid_collisions(entries) }
-  claim if succeeds { avoid_collisions(entries) }
-
-  // Houses with their own names are accepted, unless they collide, run off the grid or have kept
-  // colors that no palette could hold.
-  claim if have_room(entries) {
-    succeeds
-      == (have_own_builders(entries)
-        and avoid_collisions(entries)
-        and can_fit(chosen_colors(entries), limit, kept))
-  }
-
-  // It can be saved, and read again.
-  claim if succeeds { result.is_valid() }
-
-  // Its colors only depend on its houses, its limit and its kept colors.
-  claim if succeeds { result.is_built_with(limit, kept) }
-
-  // Every house can be lifted out as it went in.
-  claim if succeeds {
-    every entry in entries { result.lift(entry.house.builder) == entry.house }
-  }
-
-  lots = lots_on_streets(entries)
-  proof only_plans_collide(lots, entries)
-  proof same_houses_have_same_colors(lots, entries)
-  Town.from_lots(lots, limit, kept)
 }
 
 // Checks houses that all have their places, and fits their colors into one palette. Every town
@@ -217,15 +160,6 @@ fn Town.from_lots(take lots: List<Lot>, limit: ColorLimit, kept: [Color]) -> Tow
   Town { palette: fitted, lots, color_limit: limit, kept_colors: copy kept }
 }
 
-proof fn same_houses_have_same_colors(lots: [Lot], entries: [Entry]) {
-  require lots.size == entries.size, every i, lot in lots { lot.house == entries[i].house }
-  claim lot_colors(lots) == chosen_colors(entries)
-
-  if lots.size > 0 {
-    same_houses_have_same_colors(lots[..lots.size - 1], entries[..lots.size - 1])
-  }
-}
-
 // Fails if a town from a file has a repeated name, a collision or a cube with no color.
 pub fn Town.check(self) {
   claim succeeds == @is_valid()
@@ -289,53 +223,6 @@ fn placed_bounds(house: House, orientation: Orientation, corner: Point) -> Bound
   motion = Motion.placing(bounds, orientation, corner)
   proof shapes.box_goes_along(bounds, house.shape(), motion, spot_of(corner))
   motion.apply_to_bounds(bounds)
-}
-
-fn lots_on_streets(entries: [Entry]) -> List<Lot> {
-  claim if succeeds { follow_plan(result, entries) }
-  claim if succeeds { leave_streets(result, entries) }
-  claim if fails { fails :no_room(_) and not have_room(entries) }
-
-  var taken: Bounds? = none, unplaced_sizes = List<Point>()
-  for at, entry in entries {
-    invariant are_measured(entries, at, unplaced_sizes, taken)
-    invariant if are_near(entries, entries.size) {
-      is_within_reach(entries[..at], unplaced_sizes, taken)
-    }
-
-    bounds = placed_bounds(entry.house, entry.orientation, entry.corner else origin)
-    proof measures(entry, bounds)
-    proof plots_go_in_order(entries, at)
-    if entry.corner is none {
-      unplaced_sizes.push(bounds.size())
-    } else {
-      enclose(edit taken, bounds)
-    }
-  }
-
-  var plots = streets.line_up(unplaced_sizes, taken).reversed(), lots = List<Lot>()
-  spec all_plots = plots.reversed()
-  for at, entry in entries {
-    invariant lots.size == at and every i in 0..at { lots[i].follows(entries[i]) }
-    invariant plots.size == all_plots.size - plot_number(entries, at)
-    invariant every k in 0..plots.size { plots[k] == all_plots[all_plots.size - 1 - k] }
-    invariant every i in 0..at {
-      if entries[i].is_unplaced() {
-        plot_number(entries, i) < all_plots.size
-          and lots[i].corner == all_plots[plot_number(entries, i)].low
-      }
-    }
-
-    corner: Point = entry.corner else (plots.pop() else panic("each of them has a plot")).low
-    lots.push(Lot {
-      house: entry.house,
-      orientation: entry.orientation,
-      corner: SavedPoint.of(corner) else fail Refusal.no_room(entry.house.builder),
-    })
-  }
-
-  proof plots_leave_streets(lots, entries, unplaced_sizes, taken, all_plots)
-  lots
 }
 
 // The whole scene, in the children's own colors.

@@ -45,13 +45,6 @@ pub fn Town.updated(self, houses: [House], plan: Plan, limit: ColorLimit, kept: 
   Town.in_free_places(@entries_with(houses).map(entry => entry.as_planned(plan)), limit, kept)
 }
 
-pub spec fn Town.is_built_with(self, limit: ColorLimit, kept: [Color]) -> Bool {
-  @is_valid()
-    and @color_limit == limit
-    and @kept_colors == kept
-    and if Palette.fitting(lot_colors(@lots), limit, kept) returns fitted { @palette == fitted }
-}
-
 spec fn keep_positions(before: [Lot], after: [Lot]) -> Bool {
   before.size <= after.size and every i, lot in before { after[i].key() == lot.key() }
 }
@@ -92,7 +85,11 @@ fn Town.entries_with(self, houses: [House]) -> List<Entry> {
 
   given = by_key(houses)
   keys = Set.of(@lots.map(lot => lot.key()))
-  residents = @lots.map(lot => Entry { ..lot.entry(), house: given.get(lot.key()) else lot.house })
+  residents = @lots.map(lot => {
+    latest = given.get(lot.key()) else lot.house
+    Entry { house: latest, orientation: lot.orientation, corner: lot.corner }
+  })
+
   newcomers = houses.filter(house => not keys.has(names.key(house.builder)))
   residents + newcomers.map(house => Entry { house })
 }
@@ -114,70 +111,4 @@ fn by_key(houses: [House]) -> Map<Text, House> {
   }
 
   given
-}
-
-fn Lot.entry(self) -> Entry {
-  Entry { house: @house, orientation: @orientation, corner: @corner }
-}
-
-// Like `Town.on_streets`, but houses with no corner get free places and not streets of their own.
-fn Town.in_free_places(entries: [Entry], limit: ColorLimit, kept: [Color]) -> Town {
-  claim if succeeds {
-    follow_plan(result.lots, entries) and keep_clear(result.lots, entries)
-  }
-
-  // A house that gets a free place never collides.
-  claim if fails :collisions(_) { not avoid_collisions(entries) }
-  claim if have_own_builders(entries)
-      and avoid_collisions(entries)
-      and can_fit(chosen_colors(entries), limit, kept) {
-    succeeds or fails :no_room(_)
-  }
-
-  claim if succeeds { result.is_built_with(limit, kept) }
-  claim if succeeds {
-    every entry in entries { result.lift(entry.house.builder) == entry.house }
-  }
-
-  lots = lots_in_free_places(entries)
-  proof only_plans_collide(lots, entries)
-  proof same_houses_have_same_colors(lots, entries)
-  Town.from_lots(lots, limit, kept)
-}
-
-fn lots_in_free_places(entries: [Entry]) -> List<Lot> {
-  claim if succeeds { follow_plan(result, entries) and keep_clear(result, entries) }
-  claim if fails { fails :no_room(_) }
-
-  // A house has a box once it's standing.
-  var boxes = entries.map(entry => entry.planned_bounds()), lots = List<Lot>()
-  for at, entry in entries {
-    invariant lots.size == at and every i in 0..at { lots[i].follows(entries[i]) }
-    invariant are_boxes_of(boxes, lots, entries)
-    invariant are_boxes_clear(boxes, entries)
-
-    Entry { house, orientation, .. } = entry
-    corner = entry.corner else {
-      size = placed_bounds(house, orientation, origin).size()
-      free = free_places.find(size, boxes.filter_map(standing => standing))
-      box = placed_bounds(house, orientation, free)
-      proof shapes.box_after_putting_down(house.shape(), orientation, spot_of(free))
-      proof shapes.box_after_putting_down(house.shape(), orientation, spot_of(origin))
-      boxes[at] = box
-      SavedPoint.of(free) else fail Refusal.no_room(house.builder)
-    }
-
-    lots.push(Lot { house, orientation, corner })
-  }
-
-  lots
-}
-
-fn Entry.planned_bounds(self) -> Bounds? {
-  claim if @corner is some(corner) { is_box_of(result, self, corner) } else { result is none }
-
-  corner = try @corner
-  bounds = placed_bounds(@house, @orientation, corner)
-  proof measures(self, bounds)
-  bounds
 }

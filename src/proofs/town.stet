@@ -237,3 +237,12 @@ proof fn rest_fits(town: Town, key: Text) {
     palette.serves(town.palette.colors, wanted, town.kept_colors)
   }
 }
+
+proof fn same_houses_have_same_colors(lots: [Lot], entries: [Entry]) {
+  require lots.size == entries.size, every i, lot in lots { lot.house == entries[i].house }
+  claim lot_colors(lots) == chosen_colors(entries)
+
+  if lots.size > 0 {
+    same_houses_have_same_colors(lots[..lots.size - 1], entries[..lots.size - 1])
+  }
+}
