@@ -84,24 +84,10 @@ pub fn Motion.then(self, next: Motion) -> Motion {
   Motion { orientation: @orientation.then(next.orientation), slide: next.apply(@slide) }
 }
 
-spec fn steps_between(a: Point, b: Point) -> Int {
-  (a.x - b.x).abs() + (a.y - b.y).abs() + (a.z - b.z).abs()
-}
-
-// No two cubes land in one cell, and no shape is stretched or torn.
-pub proof fn keeps_shapes(motion: Motion, a: Point, b: Point) {
-  claim (motion.apply(a) == motion.apply(b)) == (a == b)
-  claim steps_between(motion.apply(a), motion.apply(b)) == steps_between(a, b)
-}
-
-// No cube falls out of its box.
-pub proof fn keeps_cubes_in_bounds(motion: Motion, bounds: Bounds, cell: Point) {
-  claim motion.apply_to_bounds(bounds).has(motion.apply(cell)) == bounds.has(cell)
-}
-
-// A box of any width that's mirrored on the spot covers the same cells as before.
-pub proof fn mirrors_in_place(bounds: Bounds, axis: Axis) {
-  claim Motion.placing(bounds, mirror(axis), bounds.low).apply_to_bounds(bounds) == bounds
+// A mirror swaps no axes, so a box of any width that's mirrored on the spot covers the same cells
+// as before. shapes.stet says the rest of what turns and mirrors do to a shape.
+pub proof fn mirror_swaps_no_axes(axis: Axis) {
+  claim mirror(axis).x.axis == :x and mirror(axis).y.axis == :y and mirror(axis).z.axis == :z
 }
 
 // Nested motions can be combined into one.

@@ -39,10 +39,6 @@ pub fn Bounds.new(a: Point, b: Point) -> Bounds {
 // How many cells the box has along each axis.
 pub fn Bounds.size(self) -> Point { @high.minus(@low).plus(Point(1, 1, 1)) }
 
-pub spec fn Bounds.has(self, cell: Point) -> Bool {
-  @low.x <= cell.x <= @high.x and @low.y <= cell.y <= @high.y and @low.z <= cell.z <= @high.z
-}
-
 // Grows `bounds` just enough to hold `more`. The bounds of nothing are none.
 pub fn enclose(edit bounds: Bounds?, more: Bounds) {
   before = bounds else more
