@@ -1,5 +1,6 @@
 // Cubes that have reached their places, and the collisions between them.
 import ./color { Color }
+import ./shapes { Spot, has_no_overlap, spot_of }
 import ./space { Point }
 
 // `owner` is the number of a part in a house, or of a house in a town.
@@ -8,15 +9,11 @@ pub data Cube { cell: Point, color: Color, owner: Size }
 // The cells that the same owners all want. An owner is listed once for each of its cubes in a cell.
 pub data Collision { owners: List<Size>, first_cell: Point, cell_count: Size }
 
-pub spec fn are_apart(cubes: [Cube]) -> Bool {
-  every i in 0..cubes.size {
-    every j in 0..i { cubes[i].cell != cubes[j].cell }
-  }
-}
+pub spec fn spots_of(cubes: [Cube]) -> [Spot] { cubes.map(cube => spot_of(cube.cell)) }
 
 // The cells that have more than one cube.
 fn crowded_cells(cubes: [Cube]) -> Set<Point> {
-  claim result.is_empty() == are_apart(cubes)
+  claim result.is_empty() == has_no_overlap(spots_of(cubes))
 
   var taken = Set<Point>(), crowded = Set<Point>()
   for at, cube in cubes {
@@ -33,7 +30,7 @@ fn crowded_cells(cubes: [Cube]) -> Set<Point> {
 
 // Returns none if every cube has a cell to itself.
 pub fn find_collisions(cubes: [Cube]) -> List<Collision>? {
-  claim (result is none) == are_apart(cubes)
+  claim (result is none) == has_no_overlap(spots_of(cubes))
 
   crowded = crowded_cells(cubes)
   if crowded.is_empty() { return none }

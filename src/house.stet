@@ -2,7 +2,7 @@
 part house_shape, proofs/house
 
 import ./color { Color, Colors }
-import ./cubes { Cube, are_apart, describe, find_collisions }
+import ./cubes { Cube, describe, find_collisions, spots_of }
 import ./motion { Motion, Orientation, upright }
 import ./names { Name }
 import ./shapes {
@@ -44,19 +44,18 @@ pub fn House.cubes(self) -> List<Cube> {
   claim result.map(cube => cube.color) == @block_colors()
 
   // Each cube is where its part, and the parts around that, have carried it.
-  claim result.map(cube => spot_of(cube.cell)) == @shape()
+  claim spots_of(result) == @shape()
 
   motions = part_motions(@parts)
   var cubes = List<Cube>()
   for owner, part in @parts {
-    invariant cubes.map(cube => spot_of(cube.cell))
-      == range_list(0, owner).flat_map(at => blocks_in_house(@parts, at))
+    invariant spots_of(cubes) == range_list(0, owner).flat_map(at => blocks_in_house(@parts, at))
 
     added = part.blocks.map(block => {
       Cube { cell: motions[owner].apply(block.cell), color: @palette[block.color], owner }
     })
 
-    prove added.map(cube => spot_of(cube.cell)) == blocks_in_house(@parts, owner)
+    prove spots_of(added) == blocks_in_house(@parts, owner)
     cubes.append(added)
   }
 
@@ -151,7 +150,6 @@ pub spec fn House.is_valid(self) -> Bool { has_no_overlap(@shape()) }
 
 // Fails if one of the house's cubes would hide another.
 pub fn House.check(self) {
-  claim succeeds == are_apart(@cubes())
   claim succeeds == @is_valid()
 
   if find_collisions(@cubes()) is some(collisions) {

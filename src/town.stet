@@ -3,7 +3,7 @@ part town_placing, town_changes, town_shape, proofs/town
 
 import bytes { Bytes }
 import ./color { Color, max_colors }
-import ./cubes { Cube, are_apart, describe, find_collisions }
+import ./cubes { Cube, describe, find_collisions, spots_of }
 import ./free_places
 import ./house { House }
 import ./motion { Motion, Orientation, upright }
@@ -111,7 +111,7 @@ fn Town.from_lots(take lots: List<Lot>, limit: ColorLimit, kept: [Color]) -> Tow
 
   // No cube is lost, and none overwrites another.
   claim if succeeds and result.cubes() returns scene {
-    scene.size == chosen.size and are_apart(scene)
+    scene.size == chosen.size and has_no_overlap(spots_of(scene))
   }
 
   // The colors fit the palette.
@@ -167,7 +167,7 @@ pub fn Town.check(self) {
     every color in lot_colors(@lots) { @palette.slots.has(color) }
   }
 
-  claim if succeeds and @cubes() returns scene { are_apart(scene) }
+  claim if succeeds and @cubes() returns scene { has_no_overlap(spots_of(scene)) }
 
   check_names(@lots)
   cubes = placed_cubes(@lots)
@@ -179,7 +179,7 @@ pub fn Town.check(self) {
 
 // The whole scene, in the town's colors. A cube's owner is its lot.
 pub fn Town.cubes(self) -> List<Cube> {
-  claim result.map(cube => spot_of(cube.cell)) == scene_of(@lots)
+  claim spots_of(result) == scene_of(@lots)
   claim every cube in result { @palette.colors.has(cube.color) }
 
   // A cube of a kept color has just that color.
@@ -228,14 +228,14 @@ fn placed_bounds(house: House, orientation: Orientation, corner: Point) -> Bound
 // The whole scene, in the children's own colors.
 fn placed_cubes(lots: [Lot]) -> List<Cube> {
   claim result.map(cube => cube.color) == lot_colors(lots)
-  claim result.map(cube => spot_of(cube.cell)) == scene_of(lots)
+  claim spots_of(result) == scene_of(lots)
 
   var cubes = List<Cube>()
   for owner, lot in lots {
     motion = Motion.placing(lot.house.bounds(), lot.orientation, lot.corner)
     added = lot.house.cubes().map(cube => Cube { ..cube, cell: motion.apply(cube.cell), owner })
     prove shapes.puts_down(motion, lot.house.shape(), lot.orientation, spot_of(lot.corner))
-    prove added.map(cube => spot_of(cube.cell)) == lot.shape()
+    prove spots_of(added) == lot.shape()
     cubes.append(added)
   }
 
@@ -259,8 +259,7 @@ fn check_names(lots: [Lot]) {
 
 fn check_collisions(cubes: [Cube], lots: [Lot]) {
   // Only a real collision is refused.
-  claim succeeds == are_apart(cubes)
-  claim succeeds == has_no_overlap(cubes.map(cube => spot_of(cube.cell)))
+  claim succeeds == has_no_overlap(spots_of(cubes))
 
   if find_collisions(cubes) is some(collisions) {
     fail Refusal.collisions(describe(collisions, lots.map(lot => lot.house.builder)))
