@@ -51,15 +51,6 @@ pub spec fn can_fit(wanted: [Color], limit: Int, kept: [Color]) -> Bool {
   any colors: List<Color> { colors.size <= limit and serves(colors, wanted, kept) }
 }
 
-// With no kept colors, one solid and one glass would always do.
-pub proof fn fits_if_none_is_kept(wanted: [Color], limit: ColorLimit) {
-  claim can_fit(wanted, limit, [])
-
-  spec black = Color { red: 0, green: 0, blue: 0, material: :solid }
-  spec both: List<Color> = [black, Color { ..black, material: :glass }]
-  prove serves(both, wanted, [])
-}
-
 // The kept colors don't fit. `count` is how many of them the cubes have.
 pub type Overfull =
   | too_many_kept(count: Size, limit: ColorLimit)

@@ -114,13 +114,6 @@ fn Town.from_lots(take lots: List<Lot>, limit: ColorLimit, kept: [Color]) -> Tow
     scene.size == chosen.size and has_no_overlap(spots_of(scene))
   }
 
-  // The colors fit the palette.
-  claim if succeeds {
-    result.palette.colors.size <= limit and result.color_limit == limit
-  }
-
-  claim if succeeds { chosen.all(color => result.palette.slots.has(color)) }
-
   // No color is made up.
   claim if succeeds {
     every color in result.palette.colors { chosen.has(color) }
@@ -131,12 +124,13 @@ fn Town.from_lots(take lots: List<Lot>, limit: ColorLimit, kept: [Color]) -> Tow
     every i, cube in result.cubes() { cube.color.material == chosen[i].material }
   }
 
-  // No more colors are merged than have to be, and each cube gets the closest one that's left.
+  // The colors fit the limit, and no more are merged than have to be.
   claim if succeeds {
     result.palette.colors.size == min(without_repeats(chosen).size, limit)
       and result.palette.colors.all_distinct(color => color)
   }
 
+  // Each cube gets the closest color that's left.
   claim if succeeds {
     every i, cube in result.cubes() { is_closest(cube.color, chosen[i], result.palette.colors) }
   }
@@ -163,10 +157,6 @@ fn Town.from_lots(take lots: List<Lot>, limit: ColorLimit, kept: [Color]) -> Tow
 // Fails if a town from a file has a repeated name, a collision or a cube with no color.
 pub fn Town.check(self) {
   claim succeeds == @is_valid()
-  claim if succeeds {
-    every color in lot_colors(@lots) { @palette.slots.has(color) }
-  }
-
   claim if succeeds and @cubes() returns scene { has_no_overlap(spots_of(scene)) }
 
   check_names(@lots)

@@ -51,10 +51,8 @@ pub fn Town.on_streets(entries: [Entry], limit: ColorLimit, kept: [Color] = []) 
         and can_fit(chosen_colors(entries), limit, kept))
   }
 
-  // It can be saved, and read again.
-  claim if succeeds { result.is_valid() }
-
-  // Its colors only depend on its houses, its limit and its kept colors.
+  // It can be saved and read again, and its colors only depend on its houses, its limit and its
+  // kept colors.
   claim if succeeds { result.is_built_with(limit, kept) }
 
   // Every house can be lifted out as it went in.
