@@ -133,8 +133,10 @@ fn count_cubes(wanted: [Color]) -> Map<Color, Int> {
   var counts = Map<Color, Int>()
   for color in wanted { counts.increment(color) }
 
-  // Each has the other's colors, so neither is larger.
+  // Each has the other's colors, so the map is no larger than the list.
   proof pigeonhole(counts.keys(), color => color, without_repeats(wanted))
+
+  // Nor is the list larger than the map.
   proof pigeonhole(without_repeats(wanted), color => color, counts.keys())
   counts
 }

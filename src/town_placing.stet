@@ -80,7 +80,6 @@ fn lots_on_streets(entries: [Entry]) -> List<Lot> {
 
     bounds = placed_bounds(entry.house, entry.orientation, entry.corner else origin)
     proof measures(entry, bounds)
-    proof plots_go_in_order(entries, at)
     if entry.corner is none {
       unplaced_sizes.push(bounds.size())
     } else {

@@ -9,13 +9,6 @@ spec fn plot_number(entries: [Entry], at: Int) -> Int {
   plot_number(entries, at - 1) + if entries[at - 1].is_unplaced() { 1 } else { 0 }
 }
 
-proof fn plots_go_in_order(entries: [Entry], at: Int) {
-  require 0 <= at <= entries.size
-  claim every i in 0..at {
-    if entries[i].is_unplaced() { plot_number(entries, i) < plot_number(entries, at) }
-  }
-}
-
 proof fn measures(entry: Entry, bounds: Bounds) {
   spec corner = spot_of(entry.corner else origin)
 
@@ -213,8 +206,10 @@ proof fn rest_is_valid(lots: [Lot], key: Text) {
     have_own_names(rest) and has_no_overlap(scene_of(rest))
   }
 
-  // A town is valid if each pair of its houses gets along, and a removal makes no new pair.
+  // A town is valid if each pair of its houses gets along.
   overlap_in_scene(rest)
+
+  // A removal makes no new pair.
   if get_along(lots) { rest_get_along(lots, key) }
 }
 
