@@ -12,7 +12,7 @@ There are none.
 6. In a town that's saved, a cube of a kept color has just that color. Kept colors that don't fit are refused, as are those that fill the limit and leave no place for the other material.
 7. A town's colors are always those that `build` would give the same houses, limit and kept colors.
 8. Any child's house can be lifted out of the town just as it went in, with the child's own colors.
-9. Every house, in its latest version, can be lifted from the town or is in the file that `remove` saved, even after a crash or simultaneous runs. That includes a `build` over the town, whether it succeeds or not.
+9. Every house, in its latest version, can be lifted from the town or is in the file that `remove` saved, even after a crash or simultaneous runs. After a `build` over a town, whether it succeeds or not, a house can still be lifted for every name that was in it.
 10. A house or a town that this version or an earlier one saved can be read again.
 11. Given houses and a plan that can be read, `build` only refuses a town for a repeated name, a real collision, a street past the edge of the grid, kept colors that don't fit, or because it would replace a town with a house whose name wasn't given. Otherwise it saves over the old town just what it would save to a new file.
 12. In `update` and `remove`, no house moves or turns unless the plan names it.
